@@ -1,0 +1,25 @@
+// Values that several modules' tests are built from.
+import time
+import ./calendar { Day, Weekday }
+import ./signs { Rule, Sign, Span, Window }
+
+// A day in the week that begins on Monday 2027-01-04.
+pub fn day(
+  weekday: Weekday,
+  take holidays: List<Text> = [],
+  take yesterday: List<Text> = [],
+) -> Day {
+  date = time.Date.of(2027, 1, 3 + weekday) else panic("that's a date")
+  Day { date, weekday, holidays, holidays_yesterday: yesterday }
+}
+
+// Hours past 24 are on the next day.
+pub fn hours(weekday: Weekday, start: Int, end: Int) -> Window {
+  Window { weekday, start: start * 60, end: end * 60 }
+}
+
+// A sign from 0 to 100 that's always in force.
+pub fn sign(id: Str, rank: Int, rule: Rule) -> Sign {
+  windows = List.filled_by(7, index => hours(index + 1, 0, 24))
+  Sign { id, span: Span { from: 0, to: 100 }, rank, rule, windows }
+}

@@ -1,0 +1,103 @@
+// What a sign says, and when it binds a driver.
+import ./calendar { Day, Minute, Weekday, minutes_per_day }
+
+// A distance along a curb, in whatever unit the city uses.
+pub type Distance = Decimal(2)
+
+// A length of curb. Two spans that only touch don't overlap.
+pub data Span { from: Distance, to: Distance } where from < to
+
+pub type Minutes = Int where it >= 1
+pub type Rule = no_parking | limited(Minutes) | unlimited
+
+// One weekly run of a sign's hours. Both times count from the midnight that begins `weekday`, so an
+// overnight window ends after minute 1440.
+pub data Window { weekday: Weekday, start: Minute, end: Int }
+  where start < end <= start + minutes_per_day
+
+pub type HolidayException = every_holiday | named(List<Text>)
+
+pub data Sign {
+  id: Text,
+  span: Span,
+  rank: Int,  // 1 beats 2.
+  rule: Rule,
+  windows: List<Window>,
+  except_permits: List<Text> = [],
+  except_holidays: HolidayException = :named([]),
+}
+
+fn Window.begins_today_and_covers(self, day: Day, minute: Minute) -> Bool {
+  @weekday == day.weekday and @start <= minute < @end
+}
+
+fn Window.began_yesterday_and_covers(self, day: Day, minute: Minute) -> Bool {
+  @weekday == day.weekday_yesterday() and minute + minutes_per_day < @end
+}
+
+fn Sign.excepts_a_holiday(self, holidays: [Text]) -> Bool {
+  match @except_holidays {
+    :every_holiday => not holidays.is_empty()
+    :named(names) => names.any(name => holidays.has(name))
+  }
+}
+
+pub fn Sign.excepts_a_permit(self, permits: [Text]) -> Bool {
+  @except_permits.any(permit => permits.has(permit))
+}
+
+// Whether the minute is within the sign's hours, before any exception.
+pub fn Sign.is_scheduled(self, day: Day, minute: Minute) -> Bool {
+  // This says it another way, with the week as a circle that has no midnights and no end.
+  claim result == any window in @windows {
+    minutes_into(window, day, minute) < window.end - window.start
+  }
+
+  @windows.any(window => {
+    window.begins_today_and_covers(day, minute) or window.began_yesterday_and_covers(day, minute)
+  })
+}
+
+// Whether the sign binds a driver who has these permits. A window belongs to the day on which it
+// begins, so a holiday lifts it whole or not at all.
+pub fn Sign.is_in_force(self, permits: [Text], day: Day, minute: Minute) -> Bool {
+  claim result
+    == (not names_permit(self, permits) and any window in @windows {
+      minutes_into(window, day, minute) < window.end - window.start
+        and not names_holiday(self, holidays_at_start(window, day, minute))
+    })
+
+  // A sign is lifted only by a permit or a holiday that it names.
+  claim if @is_scheduled(day, minute) and not result {
+    names_permit(self, permits)
+      or names_holiday(self, day.holidays)
+      or names_holiday(self, day.holidays_yesterday)
+  }
+
+  not @excepts_a_permit(permits) and @windows.any(window => {
+    (window.begins_today_and_covers(day, minute) and not @excepts_a_holiday(day.holidays))
+      or (window.began_yesterday_and_covers(day, minute)
+        and not @excepts_a_holiday(day.holidays_yesterday))
+  })
+}
+
+// How long ago the window last began.
+spec fn minutes_into(window: Window, day: Day, minute: Int) -> Int {
+  ((day.weekday - window.weekday) * 1440 + minute - window.start).floor_mod(7 * 1440)
+}
+
+// The holidays of the day on which a running window began.
+spec fn holidays_at_start(window: Window, day: Day, minute: Int) -> [Text] {
+  if minutes_into(window, day, minute) <= minute { day.holidays } else { day.holidays_yesterday }
+}
+
+spec fn names_permit(sign: Sign, permits: [Text]) -> Bool {
+  any permit in permits { sign.except_permits.has(permit) }
+}
+
+spec fn names_holiday(sign: Sign, holidays: [Text]) -> Bool {
+  match sign.except_holidays {
+    :every_holiday => holidays.size > 0
+    :named(names) => any holiday in holidays { names.has(holiday) }
+  }
+}
