@@ -1,0 +1,74 @@
+// Settles one minute: which of the signs in force decide it, and what they say.
+import ./signs { Rule, Sign }
+
+pub type Verdict = settled(Rule) | conflict
+
+// `signs` are the ones that say so. There are none if no sign is in force.
+pub data Answer { verdict: Verdict, signs: List<Frozen<Sign>> }
+
+pub fn disagree(a: Sign, b: Sign) -> Bool { a.rank == b.rank and a.rule != b.rule }
+
+pub fn decide(in_force: [Frozen<Sign>]) -> Answer {
+  // If signs of equal rank disagree, it's never legal to park, whatever else is in force.
+  claim if has_disagreement(in_force) { result.verdict is :conflict | :settled(:no_parking) }
+
+  // There's a conflict exactly when signs disagree and the highest rank doesn't ban parking anyway.
+  claim (result.verdict is :conflict) == (has_disagreement(in_force) and not is_banned(in_force))
+
+  // A conflict names the signs that disagree, and any other answer names the highest-ranking ones.
+  claim every sign in result.signs { in_force.has(sign) }
+  claim every sign in in_force {
+    result.signs.has(sign)
+      == if result.verdict is :conflict {
+        is_contradicted(sign, in_force)
+      } else {
+        is_highest(sign, in_force)
+      }
+  }
+
+  // A settled answer is what all of the highest-ranking signs say.
+  claim if result.verdict is :settled(rule) {
+    every sign in in_force {
+      if is_highest(sign, in_force) { sign.rule == rule }
+    }
+  }
+
+  claim if in_force.is_empty() { result.verdict == :settled(:unlimited) }
+
+  best = in_force.min_by(sign => sign.rank)
+    else return Answer { verdict: :settled(:unlimited), signs: [] }
+  highest = in_force.filter(sign => sign.rank == best.rank)
+  contradicted = in_force.filter(sign => in_force.any(other => disagree(sign, other)))
+  if contradicted.is_empty() or highest.all(sign => sign.rule is :no_parking) {
+    Answer { verdict: :settled(best.rule), signs: highest }
+  } else {
+    Answer { verdict: :conflict, signs: contradicted }
+  }
+}
+
+// Listing the same signs in another order gives the same verdict, from the same signs.
+pub proof fn order_is_ignored(a: [Frozen<Sign>], b: [Frozen<Sign>]) {
+  require every sign in a { b.has(sign) }
+  require every sign in b { a.has(sign) }
+
+  claim decide(a).verdict == decide(b).verdict
+  claim every sign in a { decide(a).signs.has(sign) == decide(b).signs.has(sign) }
+}
+
+spec fn is_highest(sign: Sign, in_force: [Frozen<Sign>]) -> Bool {
+  every other in in_force { sign.rank <= other.rank }
+}
+
+spec fn is_contradicted(sign: Sign, in_force: [Frozen<Sign>]) -> Bool {
+  any other in in_force { other.rank == sign.rank and other.rule != sign.rule }
+}
+
+spec fn has_disagreement(in_force: [Frozen<Sign>]) -> Bool {
+  any sign in in_force { is_contradicted(sign, in_force) }
+}
+
+spec fn is_banned(in_force: [Frozen<Sign>]) -> Bool {
+  every sign in in_force {
+    if is_highest(sign, in_force) { sign.rule is :no_parking }
+  }
+}
