@@ -7,6 +7,8 @@ pub type Distance = Decimal(2)
 // A length of curb. Two spans that only touch don't overlap.
 pub data Span { from: Distance, to: Distance } where from < to
 
+pub fn Span.covers(self, point: Distance) -> Bool { @from <= point < @to }
+
 pub type Minutes = Int where it >= 1
 pub type Rule = no_parking | limited(Minutes) | unlimited
 
