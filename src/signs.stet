@@ -83,6 +83,37 @@ pub fn Sign.is_in_force(self, permits: [Text], day: Day, minute: Minute) -> Bool
   })
 }
 
+// Returns the first start or end of this window that's between `minute` and `limit`, or else
+// `limit`.
+fn Window.edge_before(self, day: Day, minute: Minute, limit: Int) -> Int {
+  if @weekday == day.weekday {
+    if minute < @start < limit { @start } else if minute < @end < limit { @end } else { limit }
+  } else if @weekday == day.weekday_yesterday() and minute < @end - minutes_per_day < limit {
+    @end - minutes_per_day
+  } else {
+    limit
+  }
+}
+
+// Returns the next minute at which the sign's hours begin or end, or else the end of the day.
+pub fn Sign.next_change(self, day: Day, minute: Minute) -> Int {
+  claim minute < result <= minutes_per_day
+  claim every window in @windows { is_steady(window, day, minute, result) }
+
+  var next = minutes_per_day
+  for window in @windows { next = window.edge_before(day, minute, next) }
+  next
+}
+
+// The window neither begins nor ends between these two minutes.
+pub spec fn is_steady(window: Window, day: Day, from: Int, to: Int) -> Bool {
+  if window.weekday == day.weekday {
+    not (from < window.start < to) and not (from < window.end < to)
+  } else {
+    window.weekday != day.weekday_yesterday() or not (from < window.end - minutes_per_day < to)
+  }
+}
+
 // How long ago the window last began.
 spec fn minutes_into(window: Window, day: Day, minute: Int) -> Int {
   ((day.weekday - window.weekday) * 1440 + minute - window.start).floor_mod(7 * 1440)

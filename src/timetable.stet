@@ -1,0 +1,114 @@
+// Divides a day on one stretch into periods, each with one answer for a given driver.
+import ./answers { Answer, decide }
+import ./calendar { Day, Minute, minutes_per_day }
+import ./signs { Sign, is_steady }
+
+// `lifted` explains an answer. It has the signs that would have had a say, but for a permit or a
+// holiday.
+pub data Period { start: Minute, end: Int, answer: Answer, lifted: List<Frozen<Sign>> }
+  where start < end <= minutes_per_day
+
+fn answer_at(signs: [Frozen<Sign>], permits: [Text], day: Day, minute: Minute) -> Answer {
+  // Nobody is told that they may park under a ban, unless a sign in force outranks that ban.
+  claim if result.verdict is :settled(:limited(_) | :unlimited) {
+    every ban in signs {
+      if ban.rule is :no_parking and ban.is_in_force(permits, day, minute) {
+        any sign in signs {
+          sign.rank < ban.rank and sign.is_in_force(permits, day, minute)
+        }
+      }
+    }
+  }
+
+  decide(signs.filter(sign => sign.is_in_force(permits, day, minute)))
+}
+
+fn lifted_at(
+  signs: [Frozen<Sign>],
+  permits: [Text],
+  day: Day,
+  minute: Minute,
+  answer: Answer,
+) -> List<Frozen<Sign>> {
+  signs.filter(sign => {
+    sign.is_scheduled(day, minute)
+      and not sign.is_in_force(permits, day, minute)
+      and answer.signs.all(deciding => sign.rank <= deciding.rank)
+  })
+}
+
+fn next_change(signs: [Frozen<Sign>], day: Day, minute: Minute) -> Int {
+  claim minute < result <= minutes_per_day
+  claim every sign in signs {
+    every window in sign.windows { is_steady(window, day, minute, result) }
+  }
+
+  var next = minutes_per_day
+  for sign in signs { next = min(next, sign.next_change(day, minute)) }
+  next
+}
+
+pub fn periods(signs: [Frozen<Sign>], permits: [Text], day: Day) -> List<Period> {
+  // The periods run from midnight to midnight, with no gap and no overlap.
+  claim result.size > 0 and result[0].start == 0 and result[result.size - 1].end == 1440
+  claim every i in 1..result.size { result[i - 1].end == result[i].start }
+
+  // A period's answer is right for every minute of it, though it's worked out only for the first.
+  claim every period in result {
+    every minute in period.start..period.end {
+      period.answer == answer_at(signs, permits, day, minute)
+    }
+  }
+
+  var day_so_far = List<Period>(), start = 0
+  while start < minutes_per_day {
+    invariant every period in day_so_far {
+      every minute in period.start..period.end {
+        period.answer == answer_at(signs, permits, day, minute)
+      }
+    }
+
+    end = next_change(signs, day, start)
+    answer = answer_at(signs, permits, day, start)
+    prove every minute in start..end { answer == answer_at(signs, permits, day, minute) } by {
+      answer_is_steady(signs, permits, day, start, end, minute)
+    }
+
+    lifted = lifted_at(signs, permits, day, start, answer)
+    if day_so_far.last() is some(last) and last.answer == answer and last.lifted == lifted {
+      day_so_far[day_so_far.size - 1].end = end
+    } else {
+      day_so_far.push(Period { start, end, answer, lifted })
+    }
+
+    start = end
+  }
+
+  day_so_far
+}
+
+// The answer stays the same until some sign's hours begin or end.
+proof fn answer_is_steady(
+  signs: [Frozen<Sign>],
+  permits: [Text],
+  day: Day,
+  start: Minute,
+  end: Int,
+  minute: Minute,
+) {
+  require start <= minute < end
+  require every sign in signs {
+    every window in sign.windows { is_steady(window, day, start, end) }
+  }
+
+  claim answer_at(signs, permits, day, start) == answer_at(signs, permits, day, minute)
+
+  prove every sign in signs {
+    sign.is_in_force(permits, day, start) == sign.is_in_force(permits, day, minute)
+  }
+
+  prove identical(
+    signs.filter(sign => sign.is_in_force(permits, day, start)),
+    signs.filter(sign => sign.is_in_force(permits, day, minute)),
+  )
+}
