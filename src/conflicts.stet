@@ -1,0 +1,106 @@
+// Finds where and when signs of equal rank disagree.
+//
+// The search is for a driver with no permit. A permit only lifts signs, so no other driver can meet
+// a conflict that this one doesn't.
+import ./answers { disagree }
+import ./calendar { Day, Minute, Weekday, minutes_per_day }
+import ./signs { Sign, Span }
+
+// Part of one day.
+pub data Hours { weekday: Weekday, start: Minute, end: Int } where start < end <= minutes_per_day
+
+pub data Conflict { first: Frozen<Sign>, second: Frozen<Sign>, span: Span, hours: List<Hours> }
+
+// Returns the hours in which both signs are in force.
+fn shared_hours(a: Sign, b: Sign, day: Day) -> List<Hours> {
+  claim every minute in 0..1440 {
+    lists_minute(result, day, minute) == are_both_in_force(a, b, day, minute)
+  }
+
+  claim every hours in result { hours.weekday == day.weekday }
+
+  var found = List<Hours>(), start = 0
+  while start < minutes_per_day {
+    invariant every hours in found { hours.weekday == day.weekday and hours.end <= start }
+    invariant every minute in 0..start {
+      lists_minute(found, day, minute) == are_both_in_force(a, b, day, minute)
+    }
+
+    end = min(a.next_change(day, start), b.next_change(day, start))
+    prove every minute in start..end {
+      are_both_in_force(a, b, day, minute) == are_both_in_force(a, b, day, start)
+    }
+
+    if are_both_in_force(a, b, day, start) {
+      if found.last() is some(last) and last.end == start {
+        found[found.size - 1].end = end
+      } else {
+        found.push(Hours { weekday: day.weekday, start, end })
+      }
+    }
+
+    start = end
+  }
+
+  found
+}
+
+fn are_both_in_force(a: Sign, b: Sign, day: Day, minute: Minute) -> Bool {
+  a.is_in_force([], day, minute) and b.is_in_force([], day, minute)
+}
+
+fn conflict_between(first: Frozen<Sign>, second: Frozen<Sign>, week: [Day]) -> Conflict? {
+  claim if result is some(conflict) {
+    conflict.first == first
+      and conflict.second == second
+      and contradict(first, second)
+      and conflict.span.from == max(first.span.from, second.span.from)
+      and conflict.span.to == min(first.span.to, second.span.to)
+  }
+
+  claim if contradict(first, second) {
+    every day in week {
+      every minute in 0..1440 {
+        if are_both_in_force(first, second, day, minute) {
+          result is some(conflict) and lists_minute(conflict.hours, day, minute)
+        }
+      }
+    }
+  }
+
+  from = max(first.span.from, second.span.from)
+  to = min(first.span.to, second.span.to)
+  if from >= to or not disagree(first, second) { return none }
+  hours = week.flat_map(day => shared_hours(first, second, day))
+  if hours.is_empty() { return none }
+  Conflict { first, second, span: Span { from, to }, hours }
+}
+
+// Returns a conflict for each two of a curb's signs that disagree at some time in the week.
+pub fn find(signs: [Frozen<Sign>], week: [Day]) -> List<Conflict> {
+  // No pair is passed over.
+  claim every i in 0..signs.size {
+    every j in i + 1..signs.size {
+      if conflict_between(signs[i], signs[j], week) is some(conflict) { result.has(conflict) }
+    }
+  }
+
+  var found = List<Conflict>()
+  for i, first in signs {
+    for j in i + 1..signs.size {
+      if conflict_between(first, signs[j], week) is some(conflict) { found.push(conflict) }
+    }
+  }
+
+  found
+}
+
+spec fn contradict(a: Sign, b: Sign) -> Bool {
+  a.rank == b.rank and a.rule != b.rule and a.span.from < b.span.to and b.span.from < a.span.to
+}
+
+spec fn lists_minute(listed: [Hours], day: Day, minute: Int) -> Bool {
+  any hours in listed {
+    hours.weekday == day.weekday and hours.start <= minute < hours.end
+  }
+}
