@@ -1,0 +1,133 @@
+// Reads and writes the wording of a sign: its rule, its days and its hours.
+import time
+import ./calendar { Minute, Weekday, minutes_per_day, weekday_names }
+import ./signs { Minutes, Rule, Window }
+
+// Something that the author of a file has to correct.
+pub data Mistake { message: Text }
+
+pub fn parse_rule(text: Str) -> Rule {
+  words = text.lower_ascii().words().list().join(" ")
+  if words == "no parking" { return :no_parking }
+  if words == "park" { return :unlimited }
+  limit = words.strip_prefix("park ")
+    else fail Mistake { message: "\"{text}\" isn't a rule: write no parking, park, or park 2h" }
+  minutes = parse_limit(limit)
+    else fail Mistake { message: "\"{limit}\" isn't a time limit, such as 15m, 2h or 1h30m" }
+  :limited(minutes)
+}
+
+fn parse_limit(text: Str) -> Minutes? {
+  duration = try time.parse_duration(text)
+  minutes = duration.seconds() / 60
+  if Duration.from_seconds(minutes * 60) != duration { return none }
+  Minutes.of(minutes)
+}
+
+pub fn rule_text(rule: Rule) -> Text {
+  match rule {
+    :no_parking => "no parking"
+    :unlimited => "park, no limit"
+    :limited(minutes) if minutes < 60 => "park {minutes}m"
+    :limited(minutes) if minutes % 60 == 0 => "park {minutes / 60}h"
+    :limited(minutes) => "park {minutes / 60}h{minutes % 60}m"
+  }
+}
+
+const word_separators = ascii_set(" ,")
+
+// Reads clauses such as "Mon-Fri 07:00-09:00 16:00-18:00; Sat". Days with no hours mean all day.
+pub fn parse_when(text: Str) -> List<Window> {
+  var windows = List<Window>()
+  for clause in text.split(';') {
+    words = clause.split_in(word_separators).filter(word => not word.is_empty())
+    day_count = words.find_where(word => word[0].is_digit()) else words.size
+    if day_count == 0 {
+      fail Mistake {
+        message: "\"{text}\" lacks its days: write them first, as in Mon-Fri or daily",
+      }
+    }
+
+    var hours = words[day_count..].map(word => parse_hours(word))
+    if hours.is_empty() { hours.push((0, minutes_per_day)) }
+    for word in words[..day_count] {
+      weekdays = parse_days(word)
+        else fail Mistake { message: "\"{word}\" isn't a day, such as Sat, Mon-Fri or daily" }
+      for weekday in weekdays {
+        for (start, end) in hours { windows.push(Window { weekday, start, end }) }
+      }
+    }
+  }
+
+  windows
+}
+
+// A range may cross the end of the week, as Fri-Mon does.
+fn parse_days(word: Str) -> List<Weekday>? {
+  if word.equals_no_case_ascii("daily") { return [1, 2, 3, 4, 5, 6, 7] }
+  (first_name, last_name) = word.cut('-')
+  first = try parse_weekday(first_name)
+  last = try parse_weekday(last_name else return [first])
+  if first == last { return none }  // Mon-Mon could mean one day or all seven.
+  List.filled_by((last - first).floor_mod(7) + 1, offset => (first - 1 + offset) % 7 + 1)
+}
+
+fn parse_weekday(word: Str) -> Weekday? {
+  (try weekday_names.find_where(name => name.equals_no_case_ascii(word))) + 1
+}
+
+// Returns a window's start and end. An end that's before the start is on the next day.
+fn parse_hours(word: Str) -> (Minute, Int) {
+  claim if succeeds { result.0 < result.1 <= result.0 + minutes_per_day }
+
+  (start_text, end_text) = word.cut('-')
+  (some(start), some(end)) = (parse_clock(start_text), parse_clock(end_text else ""))
+    else fail Mistake { message: "\"{word}\" isn't hours on a 24-hour clock, such as 08:00-18:00" }
+  if start == minutes_per_day {
+    fail Mistake { message: "\"{word}\" starts at 24:00: write 00:00 on the next day" }
+  }
+
+  if start == end {
+    fail Mistake { message: "\"{word}\" ends when it starts: for all day, write 00:00-24:00" }
+  }
+
+  (start, if end < start { end + minutes_per_day } else { end })
+}
+
+// The hour needs both digits, or 8:00-6:00 would be taken for a ban that ends the next morning.
+fn parse_clock(text: Str) -> Int? {
+  claim if result is some(minute) { 0 <= minute <= minutes_per_day }
+
+  (hour_text, some(minute_text)) = text.cut(':') else return none
+  if hour_text.size != 2 or minute_text.size != 2 { return none }
+  hour = try hour_text.parse_digits(10)
+  minute = try minute_text.parse_digits(10)
+  if minute > 59 or hour > 24 or (hour == 24 and minute > 0) { return none }
+  hour * 60 + minute
+}
+
+pub fn hours_text(start: Int, end: Int) -> Text { "{clock_text(start)}-{clock_text(end)}" }
+
+fn clock_text(minute: Int) -> Text { "{(minute / 60).zero_pad(2)}:{(minute % 60).zero_pad(2)}" }
+
+// Writes days that are in order, as in "Mon-Wed,Fri".
+pub fn days_text(weekdays: [Weekday]) -> Text {
+  var runs = List<(Weekday, Weekday)>()
+  for weekday in weekdays {
+    if edit runs.last() is some(run) and run.1 + 1 == weekday {
+      run.1 = weekday
+    } else {
+      runs.push((weekday, weekday))
+    }
+  }
+
+  runs
+    .map(((first, last)) => {
+      if first == last {
+        "{weekday_names[first - 1]}"
+      } else {
+        "{weekday_names[first - 1]}-{weekday_names[last - 1]}"
+      }
+    })
+    .join(",")
+}

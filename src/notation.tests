@@ -1,0 +1,37 @@
+import ./samples { hours }
+
+expect parse_rule("No  Parking") == :no_parking
+expect parse_rule("park") == :unlimited
+expect parse_rule("park 90m") == parse_rule("park 1h30m")
+expect rule_text(parse_rule("park 90m")) == "park 1h30m"
+
+test "a limit is a whole number of minutes, above zero" {
+  limit = each("0m", "-1h", "90s", "2", "soon", "99999999999999999999h")
+  expect parse_rule("park {limit}") fails Mistake { .. }
+}
+
+test "a limit reads back as it's written" (minutes: u16) {
+  rule = Rule.limited(Int(minutes) + 1)
+  expect parse_rule(rule_text(rule)) == rule
+}
+
+expect parse_when("Sun 22:00-06:00") == [hours(7, 22, 30)]
+expect parse_when("sun 22:00-00:00") == parse_when("SUN 22:00-24:00")
+expect parse_when("Sat-Mon") == [hours(6, 0, 24), hours(7, 0, 24), hours(1, 0, 24)]
+expect parse_when("daily") == parse_when("Mon-Sun 00:00-24:00")
+
+expect parse_when("Tue, Thu 07:00-09:00 16:00-18:00; Sat")
+  == [hours(2, 7, 9), hours(2, 16, 18), hours(4, 7, 9), hours(4, 16, 18), hours(6, 0, 24)]
+
+test "days that are missing or unclear are refused" {
+  text = each("", "08:00-09:00", "Mon;", "Mon-Mon", "Mon-", "Mo", "Mon 08:00-09:00 Tue")
+  expect parse_when(text) fails Mistake { .. }
+}
+
+test "hours that are impossible or unclear are refused" {
+  text = each("8:00-6:00", "08:00", "08:00-08:00", "24:00-06:00", "08:60-10:00", "08:00-24:01")
+  expect parse_when("Mon {text}") fails Mistake { .. }
+}
+
+expect hours_text(5, 1440) == "00:05-24:00"
+expect days_text([1, 2, 3, 5, 7]) == "Mon-Wed,Fri,Sun"
