@@ -1,0 +1,31 @@
+fn read(text: Str) -> List<Text> {
+  var rows = List<Text>()
+  each_row("f.csv", text, ["id", "tags"], row => {
+    rows.push("{row.required("id")}={row.names("tags").join("+")}")
+  })
+
+  rows
+}
+
+test "a spreadsheet's export is read, with its extra columns and blank rows" {
+  expect read("\u{feff}Tags, ID ,note\r\na; b;a;,1,x\r\n,,\r\n,\" 2,3\",\"y\nz\"\r\n")
+    == ["1=a+b", "2,3="]
+}
+
+test "a missing column is refused, and isn't taken as blank" {
+  expect read("id,tgs\n") fails InvalidFile { messages: ["f.csv:1: the header lacks tags"] }
+  expect read("") fails InvalidFile { .. }
+}
+
+test "every row's mistake is reported, up to one that breaks the CSV" {
+  _ = read("id,tags\n,a\n1,b\n\"2\n\u{1b}\",c\n3,\"d\n") catch e {
+    expect e.messages == [
+      "f.csv:2: id is blank",
+      "f.csv:4: id has a line break or another control character",
+      "f.csv:6: a quote isn't closed",
+    ]
+    return
+  }
+
+  expect false
+}
