@@ -1,7 +1,7 @@
 // Reads and writes the wording of a sign: its rule, its days and its hours.
 import time
 import ./calendar { Minute, Weekday, minutes_per_day, weekday_names }
-import ./signs { Minutes, Rule, Window }
+import ./signs { Distance, Minutes, Rule, Window }
 
 // Something that the author of a file has to correct.
 pub data Mistake { message: Text }
@@ -131,3 +131,5 @@ pub fn days_text(weekdays: [Weekday]) -> Text {
     })
     .join(",")
 }
+
+pub fn distance_text(distance: Distance) -> Text { distance.text().without_trailing_zeros() }

@@ -35,3 +35,4 @@ test "hours that are impossible or unclear are refused" {
 
 expect hours_text(5, 1440) == "00:05-24:00"
 expect days_text([1, 2, 3, 5, 7]) == "Mon-Wed,Fri,Sun"
+expect distance_text(100) == "100" and distance_text(0) == "0" and distance_text(12.5) == "12.5"

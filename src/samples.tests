@@ -21,5 +21,5 @@ pub fn hours(weekday: Weekday, start: Int, end: Int) -> Window {
 // A sign from 0 to 100 that's always in force.
 pub fn sign(id: Str, rank: Int, rule: Rule) -> Sign {
   windows = List.filled_by(7, index => hours(index + 1, 0, 24))
-  Sign { id, span: Span { from: 0, to: 100 }, rank, rule, windows }
+  Sign { id, span: Span { from: 0, to: 100 }, kind: "sample", rank, rule, when: "daily", windows }
 }

@@ -22,8 +22,10 @@ pub type HolidayException = every_holiday | named(List<Text>)
 pub data Sign {
   id: Text,
   span: Span,
-  rank: Int,  // 1 beats 2.
+  kind: Text,
+  rank: Int,  // its kind's place in the order of precedence, where 1 beats 2
   rule: Rule,
+  when: Text,  // the days and hours as they were written
   windows: List<Window>,
   except_permits: List<Text> = [],
   except_holidays: HolidayException = :named([]),

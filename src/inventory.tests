@@ -1,0 +1,80 @@
+fn sample() -> Files {
+  Files {
+    curbs: "curb,length\nOak,50\nElm,100\n",
+    precedence: "kind,rank\ncleaning,1\nlimit,2\n",
+    zones: "zone,curb,from,to\nA,Elm,0,60.5\ndisabled,*,,\n",
+    holidays: "date,holiday\n2027-12-25,Christmas\n",
+    signs: """
+      id,curb,from,to,kind,rule,when,except_permits,except_holidays
+      S2,Elm,0,100,limit,park 2h,Mon-Fri 08:00-18:00,A; disabled,all
+      S1,Elm,10,20,cleaning,no parking,Sun 22:00-06:00,,Christmas
+
+      """,
+  }
+}
+
+fn mistakes(files: Files) -> Text {
+  _ = load(files) catch e { return e.messages.join("\n") }
+  "none"
+}
+
+test "curbs and signs are sorted, and each sign has its kind's rank" {
+  city = load(sample())
+  expect city.curbs.map(curb => curb.name) == ["Elm", "Oak"]
+  expect city.curbs[0].signs.map(sign => (sign.id, sign.rank, sign.except_holidays))
+    == [("S1", 1, :named(["Christmas"])), ("S2", 2, :every_holiday)]
+  expect city.curbs[0].signs[1].except_permits == ["A", "disabled"]
+  expect city.curbs[0].zones.map(zone => (zone.name, zone.span.to))
+    == [("A", 60.5), ("disabled", 100)]
+  expect city.curbs[1].zones.map(zone => (zone.name, zone.span.to)) == [("disabled", 50)]
+}
+
+test "a sign with a mistake is refused" {
+  (row, message) = each(
+    ("S1,Elm,0,9,limit,park,daily,,", `sign "S1" is listed twice`),
+    ("X,elm,0,9,limit,park,daily,,", `curb "elm" isn't in curbs.csv`),
+    ("X,Elm,9,9,limit,park,daily,,", "from has to be less than to"),
+    ("X,Elm,0,100.01,limit,park,daily,,", "to is past the end of the curb, at 100"),
+    (
+      "X,Elm,-1,9,limit,park,daily,,",
+      `from has to be a distance, such as 40 or 12.25, and not "-1"`,
+    ),
+    ("X,Elm,0,9,meter,park,daily,,", `kind "meter" isn't in precedence.csv`),
+    ("X,Elm,0,9,limit,park,,,", "when is blank"),
+    ("X,Elm,0,9,limit,park,daily,B,", `zone "B" isn't in zones.csv`),
+    ("X,Elm,0,9,limit,park,daily,,Xmas", `holiday "Xmas" isn't in holidays.csv`),
+  )
+  expect mistakes(Files { ..sample(), signs: sample().signs + row }) == "signs.csv:4: {message}"
+}
+
+test "a curb has one name and a length" {
+  expect mistakes(Files { ..sample(), curbs: sample().curbs + "Elm,5\nAsh,0\n*,5" }) == """
+    curbs.csv:4: curb "Elm" is listed twice
+    curbs.csv:5: length has to be above 0
+    curbs.csv:6: * can't name a curb, as it means every curb
+    """
+}
+
+test "a kind has one rank" {
+  expect mistakes(Files { ..sample(), precedence: sample().precedence + "limit,1\nmeter,0" }) == """
+    precedence.csv:4: kind "limit" is listed twice
+    precedence.csv:5: rank has to be a whole number, from 1
+    """
+}
+
+test "a zone lies on declared curbs" {
+  expect mistakes(Files { ..sample(), zones: sample().zones + "B,Ash,0,5\nB,*,0,5\nB;C,*,," })
+    == """
+      zones.csv:4: curb "Ash" isn't in curbs.csv
+      zones.csv:5: a zone on every curb has no from or to
+      zones.csv:6: a zone's name can't have a semicolon
+      """
+}
+
+test "a holiday has a real date and its own name" {
+  expect mistakes(Files { ..sample(), holidays: "date,holiday\n2027-02-29,Leap\n2027-11-01,All" })
+    == """
+      holidays.csv:2: "2027-02-29" isn't a date, such as 2027-01-18
+      holidays.csv:3: all can't name a holiday, as it means every holiday
+      """
+}
