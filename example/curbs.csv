@@ -1,0 +1,3 @@
+curb,length
+Elm St north,120
+Market St east,80

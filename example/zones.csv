@@ -1,0 +1,3 @@
+zone,curb,from,to
+A,Elm St north,0,90
+truck,*,,

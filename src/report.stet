@@ -1,0 +1,106 @@
+// Words the timetables for people to read.
+import unicode
+import ./answers { Verdict }
+import ./calendar { Day, Weekday }
+import ./curbs { Stretch }
+import ./notation { days_text, distance_text, hours_text, rule_text }
+import ./signs { Sign, Span }
+import ./timetable { Period, periods }
+
+pub fn heading(week: [Day]) -> Text {
+  monday = week[0]
+  var text = "Week of Mon {monday.date} to Sun {week[6].date}\n"
+  for name in monday.holidays_yesterday { text.add("Holiday on the Sunday before: {name}\n") }
+  for day in week {
+    for name in day.holidays { text.add("Holiday on {day.name()} {day.date}: {name}\n") }
+  }
+
+  text
+}
+
+// With no `permits`, there's a timetable for a driver without one, and one for each permit that
+// counts on the stretch.
+pub fn stretch_text(curb: Str, stretch: Stretch, week: [Day], permits: [Text]) -> Text {
+  signs = stretch.posting.signs
+  zones = stretch.posting.zones
+  var text = "\n{place_text(curb, stretch.span)}\n"
+  for sign in signs { text.add("  {sign_text(sign, zones)}\n") }
+
+  if not permits.is_empty() {
+    counted = permits.filter(permit => zones.has(permit))
+    text.add(week_text("With permit {permits.join(" and ")}", signs, counted, week))
+  } else if zones.is_empty() {
+    text.add(week_text("Every driver", signs, [], week))
+  } else {
+    text.add(week_text("Without permit {zones.join(" or ")}", signs, [], week))
+    alone = if zones.size > 1 { " alone" } else { "" }
+    for zone in zones {
+      text.add(week_text("With permit {zone}{alone}", signs, [zone], week))
+    }
+  }
+
+  text
+}
+
+fn place_text(curb: Str, span: Span) -> Text {
+  "{curb}, {distance_text(span.from)} to {distance_text(span.to)}"
+}
+
+fn sign_text(sign: Sign, zones: [Text]) -> Text {
+  var exceptions = sign.except_permits.map(permit => {
+    if zones.has(permit) { "permit {permit}" } else { "permit {permit} (not valid here)" }
+  })
+
+  match sign.except_holidays {
+    :every_holiday => exceptions.push("holidays")
+    :named(names) => exceptions.extend(names)
+  }
+
+  except = if exceptions.is_empty() { "" } else { ", except {exceptions.join(", ")}" }
+  "{sign.id} ({sign.kind}, rank {sign.rank}): {rule_text(sign.rule)}, {sign.when}{except}"
+}
+
+fn week_text(driver: Str, signs: [Frozen<Sign>], permits: [Text], week: [Day]) -> Text {
+  // Days that read the same share their rows.
+  var days_by_rows = Map<List<List<Text>>, List<Weekday>>()
+  for day in week {
+    day_rows = periods(signs, permits, day).map(period => period_cells(period, permits))
+    days_by_rows.get_or_insert(day_rows, []).push(day.weekday)
+  }
+
+  var rows = List<List<Text>>()
+  for day_rows, weekdays in days_by_rows {
+    for index, cells in day_rows {
+      var row: List<Text> = [if index == 0 { days_text(weekdays) } else { "" }]
+      row.extend(cells)
+      rows.push(row)
+    }
+  }
+
+  var text = "  {driver}:\n"
+  for line in unicode.format_table(rows, []).lines() { text.add("    {line}\n") }
+  text
+}
+
+fn period_cells(period: Period, permits: [Text]) -> List<Text> {
+  ids = period.answer.signs.map(sign => sign.id)
+  var reason = if ids.is_empty() { "no sign" } else { ids.join(", ") }
+  lifts = period.lifted.map(sign => {
+    if sign.excepts_a_permit(permits) {
+      "permit lifts {sign.id}"
+    } else {
+      "holiday lifts {sign.id}"
+    }
+  })
+
+  if not lifts.is_empty() { reason.add(" ({lifts.join(", ")})") }
+
+  [hours_text(period.start, period.end), verdict_text(period.answer.verdict), reason]
+}
+
+fn verdict_text(verdict: Verdict) -> Text {
+  match verdict {
+    :settled(rule) => rule_text(rule)
+    :conflict => "CONFLICT: do not park"
+  }
+}
