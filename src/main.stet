@@ -1,21 +1,24 @@
 // curbs FOLDER --week DATE
 //
-// Reads a city's files, and prints the week's timetable for each stretch of curb.
+// Reads a city's files, prints the week's timetable for each stretch of curb, and then flags the
+// signs that contradict each other.
 import cli
 import io
 import system
 import time
 import ./calendar
+import ./conflicts
 import ./inventory
 import ./report
 import ./sheets
 
-// Prints a week's parking timetable for each stretch of curb.
+// Prints a week's parking timetable for each stretch of curb, and exits with 1 if signs conflict.
 data Options {
   folder: cli.File,    // has curbs.csv, precedence.csv, zones.csv, holidays.csv and signs.csv
   week: time.Date,     // any date in the week, which runs from Monday to Sunday
   curb: Text?,         // show only this curb
   permit: List<Text>,  // answer only for a driver who has all of these permits
+  conflicts: Bool,     // leave out the timetables
 }
 
 Options is cli.Cli {
@@ -57,18 +60,27 @@ fn run(options: Options) -> u8 {
     }
   }
 
+  flagged = city.curbs.map(curb => conflicts.find(curb.signs, week))
+  conflict_count = flagged.sum(found => found.size)
   io.with_stdout(add => {
     add(report.heading(week))
-    for curb in city.curbs {
-      for stretch in curb.stretches() {
-        add(report.stretch_text(curb.name, stretch, week, options.permit))
+    if not options.conflicts {
+      for curb in city.curbs {
+        for stretch in curb.stretches() {
+          add(report.stretch_text(curb.name, stretch, week, options.permit))
+        }
       }
+    }
+
+    add(report.conflict_count_text(conflict_count))
+    for index, curb in city.curbs {
+      for conflict in flagged[index] { add(report.conflict_text(curb.name, conflict)) }
     }
   }) catch e {
     fail Failure.output_lost("the output is incomplete: {e}")
   }
 
-  0
+  if conflict_count == 0 { 0 } else { 1 }
 }
 
 fn report_errors(exit_code: u8, messages: [Text]) -> u8 {

@@ -65,6 +65,8 @@ test "a curb has a timetable for each stretch, and for each permit that counts t
             Tue-Fri  00:00-24:00  park 2h         E1
             Sat-Sun  00:00-24:00  park, no limit  no sign
 
+        No conflicts this week.
+
         """,
     }
   })
@@ -90,6 +92,38 @@ test "a holiday on the Sunday before the week lifts Monday's small hours" with s
     printed = run_command("city --week 2027-07-05").stdout
     expect printed.contains("Holiday on the Sunday before: Independence Day\n")
     expect printed.contains("Mon      00:00-06:00  park, no limit  no sign (holiday lifts M1)\n")
+  })
+}
+
+test "a conflict is flagged with its place, hours and signs" with scenarios {
+  with_city(() => {
+    expect run_command("city --week 2027-01-20 --conflicts") == CommandResult {
+      exit_code: 1,
+      stdout: """
+        Week of Mon 2027-01-18 to Sun 2027-01-24
+        Holiday on Mon 2027-01-18: Martin Luther King Day
+
+        1 conflict this week:
+
+        CONFLICT at Market St east, 50 to 80: M2 and M3
+          M2 (time limit, rank 3): park 1h, Mon-Sat 09:00-18:00, except holidays
+          M3 (loading zone, rank 3): no parking, Mon-Fri 07:00-10:00, except permit truck
+          They disagree:
+            Tue-Fri  09:00-10:00
+
+        """,
+    }
+
+    expect run_command("city --week 2027-01-20").stdout
+      .contains("09:00-10:00  CONFLICT: do not park  M2, M3\n")
+  })
+}
+
+test "a conflict is still flagged for a driver whose permit avoids it" with scenarios {
+  with_city(() => {
+    outcome = run_command("city --week 2027-01-20 --permit truck")
+    expect outcome.exit_code == 1 and outcome.stdout.contains("CONFLICT at Market St east")
+    expect not outcome.stdout.contains("do not park")
   })
 }
 

@@ -1,7 +1,8 @@
-// Words the timetables for people to read.
+// Words the timetables and the conflicts for people to read.
 import unicode
 import ./answers { Verdict }
 import ./calendar { Day, Weekday }
+import ./conflicts { Conflict }
 import ./curbs { Stretch }
 import ./notation { days_text, distance_text, hours_text, rule_text }
 import ./signs { Sign, Span }
@@ -42,13 +43,31 @@ pub fn stretch_text(curb: Str, stretch: Stretch, week: [Day], permits: [Text]) -
   text
 }
 
+pub fn conflict_count_text(count: Int) -> Text {
+  if count == 0 { return "\nNo conflicts this week.\n" }
+  "\n{count.with_noun("conflict", "conflicts")} this week:\n"
+}
+
+pub fn conflict_text(curb: Str, conflict: Conflict) -> Text {
+  pair = [conflict.first, conflict.second]
+  var text = "\nCONFLICT at {place_text(curb, conflict.span)}: {pair[0].id} and {pair[1].id}\n"
+  for sign in pair { text.add("  {sign_text(sign, sign.except_permits)}\n") }
+
+  var days = List<DayRows>()
+  for weekday, parts in conflict.hours.group_by(hours => hours.weekday) {
+    days.push(DayRows { weekday, rows: parts.map(hours => [hours_text(hours.start, hours.end)]) })
+  }
+
+  text + table_text("They disagree", days)
+}
+
 fn place_text(curb: Str, span: Span) -> Text {
   "{curb}, {distance_text(span.from)} to {distance_text(span.to)}"
 }
 
-fn sign_text(sign: Sign, zones: [Text]) -> Text {
+fn sign_text(sign: Sign, valid_permits: [Text]) -> Text {
   var exceptions = sign.except_permits.map(permit => {
-    if zones.has(permit) { "permit {permit}" } else { "permit {permit} (not valid here)" }
+    if valid_permits.has(permit) { "permit {permit}" } else { "permit {permit} (not valid here)" }
   })
 
   match sign.except_holidays {
@@ -61,12 +80,20 @@ fn sign_text(sign: Sign, zones: [Text]) -> Text {
 }
 
 fn week_text(driver: Str, signs: [Frozen<Sign>], permits: [Text], week: [Day]) -> Text {
-  // Days that read the same share their rows.
+  days = week.map(day => {
+    rows = periods(signs, permits, day).map(period => period_cells(period, permits))
+    DayRows { weekday: day.weekday, rows }
+  })
+
+  table_text(driver, days)
+}
+
+type DayRows { weekday: Weekday, rows: List<List<Text>> }
+
+// Days that read the same share their rows.
+fn table_text(title: Str, take days: List<DayRows>) -> Text {
   var days_by_rows = Map<List<List<Text>>, List<Weekday>>()
-  for day in week {
-    day_rows = periods(signs, permits, day).map(period => period_cells(period, permits))
-    days_by_rows.get_or_insert(day_rows, []).push(day.weekday)
-  }
+  for day in take days { days_by_rows.get_or_insert(day.rows, []).push(day.weekday) }
 
   var rows = List<List<Text>>()
   for day_rows, weekdays in days_by_rows {
@@ -77,7 +104,7 @@ fn week_text(driver: Str, signs: [Frozen<Sign>], permits: [Text], week: [Day]) -
     }
   }
 
-  var text = "  {driver}:\n"
+  var text = "  {title}:\n"
   for line in unicode.format_table(rows, []).lines() { text.add("    {line}\n") }
   text
 }

@@ -23,6 +23,14 @@ example=$(dirname "$0")/../example
 expect_exit 0 "$PROGRAM" "$example" --week 2027-01-20 --curb 'Elm St north'
 expect_text out 'Elm St north, 15 to 90'
 
+expect_exit 1 "$PROGRAM" "$example" --week 2027-01-20 --conflicts
+expect_text out 'CONFLICT at Market St east, 50 to 80: M2 and M3'
+
+if [ -w /dev/full ]; then
+  expect_exit 3 sh -c '"$0" "$1" --week 2027-01-20 > /dev/full' "$PROGRAM" "$example"
+  expect_text err 'the output is incomplete'
+fi
+
 expect_exit 2 "$PROGRAM" missing --week 2027-01-20
 expect_text err 'no such file or folder'
 
