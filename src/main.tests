@@ -1,5 +1,6 @@
 // These tests run the real main on a simulated machine, which has the example city in city/.
 import server/scenarios { CommandResult, run_command, start_command, write_file }
+import ./model { Town, printed_facts }
 
 const example = embed "../example/"
 
@@ -152,4 +153,23 @@ test "a reader that goes away ends the tool with 141" with scenarios {
     process.close_output()
     expect process.wait_for_exit(1m) == 141
   })
+}
+
+fn run_in(town: Town, options: Str, backward: Bool = false) -> CommandResult {
+  for (name, text) in town.files(backward) { write_file("city/{name}", text) }
+  run_command("city --week 2027-01-11 {options}")
+}
+
+test "every answer and every flag matches the model" (town: Town) with scenarios {
+  with_city(() => {
+    outcome = run_in(town, "")
+    expected = town.facts(unit => town.usual_drivers(unit))
+    expect printed_facts(outcome.stdout) == expected
+    expect outcome.exit_code == if expected.any(fact => fact.contains(" and ")) { 1 } else { 0 }
+    expect printed_facts(run_in(town, "--permit A --permit B").stdout) == town.facts(_ => ["AB"])
+  })
+}
+
+test "the order of the rows makes no difference to what's printed" (town: Town) with scenarios {
+  with_city(() => { expect run_in(town, "", backward: true) == run_in(town, "") })
 }
