@@ -1,0 +1,39 @@
+#!/bin/sh
+# Runs the built program, $PROGRAM, on a large city and on one very crowded curb.
+set -eu
+
+header=id,curb,from,to,kind,rule,when,except_permits,except_holidays
+mkdir city
+printf 'kind,rank\ncleaning,1\nlimit,2\nloading,2\n' > city/precedence.csv
+printf 'zone,curb,from,to\nA,*,,\n' > city/zones.csv
+printf 'date,holiday\n2027-01-18,King Day\n' > city/holidays.csv
+
+# Checks the exit code, and how many stretches and conflicts are printed.
+expect_counts() {
+  counts=$(
+    { "$PROGRAM" city --week 2027-01-18 && echo "exit 0" || echo "exit $?"; } |
+      awk '/^curb /{s++} /^CONFLICT /{c++} /^exit /{e=$2} END{print e, s+0, c+0}'
+  )
+  [ "$counts" = "$1" ] || { echo "expected $1, but got $counts"; exit 1; }
+}
+
+# 100,000 signs on 25,000 curbs. Each curb has three stretches and one conflict.
+awk 'BEGIN{print "curb,length"; for(i=0;i<25000;i++) print "curb " i ",100"}' > city/curbs.csv
+awk -v header=$header 'BEGIN{
+  print header
+  for(i=0;i<25000;i++){
+    print "a" i ",curb " i ",0,100,cleaning,no parking,daily 23:00-05:00,,all"
+    print "b" i ",curb " i ",0,100,cleaning,no parking,Thu 09:00-11:00,,"
+    print "c" i ",curb " i ",10,100,limit,park 2h,Mon-Sat 08:00-18:00,A,all"
+    print "d" i ",curb " i ",70,100,loading,no parking,Mon-Fri 07:00-10:00,,"
+  }
+}' > city/signs.csv
+expect_counts "1 75000 25000"
+
+# 5,000 signs on one curb, each of which overlaps and contradicts the next.
+printf 'curb,length\ncurb 0,5001\n' > city/curbs.csv
+awk -v header=$header 'BEGIN{
+  print header
+  for(i=0;i<5000;i++) print "s" i ",curb 0," i "," i+2 ",limit,park " i%2+1 "h,daily,,"
+}' > city/signs.csv
+expect_counts "1 5001 4999"
