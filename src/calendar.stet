@@ -32,6 +32,19 @@ fn names_on(holidays: [Holiday], day_number: Int) -> List<Text> {
 }
 
 pub fn Day.new(date: time.Date, holidays: [Holiday]) -> Day {
+  claim result.date == date and result.weekday == date.weekday()
+  claim every name: Text {
+    result.holidays.has(name) == any holiday in holidays {
+      holiday.name == name and holiday.date.day_number() == date.day_number()
+    }
+  }
+
+  claim every name: Text {
+    result.holidays_yesterday.has(name) == any holiday in holidays {
+      holiday.name == name and holiday.date.day_number() + 1 == date.day_number()
+    }
+  }
+
   Day {
     date,
     weekday: date.weekday(),
