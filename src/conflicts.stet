@@ -22,6 +22,8 @@ fn shared_hours(a: Sign, b: Sign, day: Day) -> List<Hours> {
   var found = List<Hours>(), start = 0
   while start < minutes_per_day {
     invariant every hours in found { hours.weekday == day.weekday and hours.end <= start }
+
+    // The hours found so far are right for the part of the day that has been passed.
     invariant every minute in 0..start {
       lists_minute(found, day, minute) == are_both_in_force(a, b, day, minute)
     }

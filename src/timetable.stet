@@ -62,6 +62,7 @@ pub fn periods(signs: [Frozen<Sign>], permits: [Text], day: Day) -> List<Period>
 
   var day_so_far = List<Period>(), start = 0
   while start < minutes_per_day {
+    // Lengthening the last period keeps this true, since the answer is the same.
     invariant every period in day_so_far {
       every minute in period.start..period.end {
         period.answer == answer_at(signs, permits, day, minute)
