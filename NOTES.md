@@ -20,3 +20,22 @@
 6. When signs of equal rank disagree, the place, hours and signs are flagged, and that time is never
    shown as legal parking.
 7. The stretches of a curb cover all of it, and the rules never change within one.
+
+## Other rules
+- Times are those on the city's clocks, so every day has 24 hours, even when the clocks change.
+- Hours include their start and not their end, and so do distances. Signs that only touch don't
+  conflict.
+- A time limit is shown as the sign states it. It isn't shortened because a ban is about to begin.
+- Conflicts are those of the chosen week, so a holiday can hide one. They're listed for each two
+  signs, for a driver with no permit, whatever `--permit` says. `--curb` narrows them, and the exit
+  code with them.
+- A curb is cut where one sign gives way to another, even if both say the same. A zone's edge is a
+  cut only under a sign that excepts that zone.
+- A sign may except a permit outside that permit's zone. The permit lifts nothing there, and the
+  stretch says "not valid here".
+- Names have to match exactly, apart from spaces around them. One that isn't declared, or a curb,
+  kind or sign that's listed twice, is refused. Headers, days, rules and `all` may be in any case.
+- Hours that end when they start, and a range of days such as Mon-Mon, are refused as unclear.
+- If a file has mistakes, nothing is printed but the first mistake in each of its rows. Files are
+  checked in the order curbs, precedence, zones, holidays, signs, stopping at the first bad one.
+- Curbs are printed in order of name, and signs in order of id, compared character by character.
