@@ -12,28 +12,7 @@ pub fn decide(in_force: [Frozen<Sign>]) -> Answer {
   // If signs of equal rank disagree, it's never legal to park, whatever else is in force.
   claim if has_disagreement(in_force) { result.verdict is :conflict | :settled(:no_parking) }
 
-  // There's a conflict exactly when signs disagree and the highest rank doesn't ban parking anyway.
-  claim (result.verdict is :conflict) == (has_disagreement(in_force) and not is_banned(in_force))
-
-  // A conflict names the signs that disagree, and any other answer names the highest-ranking ones.
-  claim every sign in result.signs { in_force.has(sign) }
-  claim every sign in in_force {
-    result.signs.has(sign)
-      == if result.verdict is :conflict {
-        is_contradicted(sign, in_force)
-      } else {
-        is_highest(sign, in_force)
-      }
-  }
-
-  // A settled answer is what all of the highest-ranking signs say.
-  claim if result.verdict is :settled(rule) {
-    every sign in in_force {
-      if is_highest(sign, in_force) { sign.rule == rule }
-    }
-  }
-
-  claim if in_force.is_empty() { result.verdict == :settled(:unlimited) }
+  claim follows_from(result, in_force)
 
   best = in_force.min_by(sign => sign.rank)
     else return Answer { verdict: :settled(:unlimited), signs: [] }
@@ -53,6 +32,36 @@ pub proof fn order_is_ignored(a: [Frozen<Sign>], b: [Frozen<Sign>]) {
 
   claim decide(a).verdict == decide(b).verdict
   claim every sign in a { decide(a).signs.has(sign) == decide(b).signs.has(sign) }
+}
+
+// The whole rule of precedence, which leaves one verdict and one set of signs to name.
+pub spec fn follows_from(answer: Answer, in_force: [Frozen<Sign>]) -> Bool {
+  has_right_verdict(answer, in_force) and has_right_signs(answer, in_force)
+}
+
+// There's a conflict exactly when signs disagree and the highest rank doesn't ban parking anyway.
+// Any other verdict is what all of the highest-ranking signs say, or no limit if there are none.
+spec fn has_right_verdict(answer: Answer, in_force: [Frozen<Sign>]) -> Bool {
+  is_conflict = has_disagreement(in_force) and not is_banned(in_force)
+  match answer.verdict {
+    :conflict => is_conflict
+    :settled(rule) if in_force.size == 0 => rule is :unlimited
+    :settled(rule) => not is_conflict and every sign in in_force {
+      if is_highest(sign, in_force) { sign.rule == rule }
+    }
+  }
+}
+
+// A conflict names the signs that disagree, and any other answer names the highest-ranking ones.
+spec fn has_right_signs(answer: Answer, in_force: [Frozen<Sign>]) -> Bool {
+  (every sign in answer.signs { in_force.has(sign) }) and every sign in in_force {
+    answer.signs.has(sign)
+      == if answer.verdict is :conflict {
+        is_contradicted(sign, in_force)
+      } else {
+        is_highest(sign, in_force)
+      }
+  }
 }
 
 spec fn is_highest(sign: Sign, in_force: [Frozen<Sign>]) -> Bool {

@@ -1,5 +1,5 @@
 // Divides a day on one stretch into periods, each with one answer for a given driver.
-import ./answers { Answer, decide }
+import ./answers { Answer, decide, follows_from }
 import ./calendar { Day, Minute, minutes_per_day }
 import ./signs { Sign, is_steady }
 
@@ -9,6 +9,9 @@ pub data Period { start: Minute, end: Int, answer: Answer, lifted: List<Frozen<S
   where start < end <= minutes_per_day
 
 fn answer_at(signs: [Frozen<Sign>], permits: [Text], day: Day, minute: Minute) -> Answer {
+  // The minute is settled from exactly the signs in force, whatever their rules.
+  claim follows_from(result, signs.filter(sign => sign.is_in_force(permits, day, minute)))
+
   // Nobody is told that they may park under a ban, unless a sign in force outranks that ban.
   claim if result.verdict is :settled(:limited(_) | :unlimited) {
     every ban in signs {
@@ -18,6 +21,22 @@ fn answer_at(signs: [Frozen<Sign>], permits: [Text], day: Day, minute: Minute) -
         }
       }
     }
+  }
+
+  // Nobody is told that they may outstay a time limit, unless a sign in force outranks that limit.
+  claim every limit in signs {
+    if limit.rule is :limited(minutes)
+        and limit.is_in_force(permits, day, minute)
+        and allows_more_than(result, minutes) {
+      any sign in signs {
+        sign.rank < limit.rank and sign.is_in_force(permits, day, minute)
+      }
+    }
+  }
+
+  // Nobody is turned away or limited, unless a sign in force says just that.
+  claim if result.verdict is :settled(rule) and rule is not :unlimited {
+    any sign in signs { sign.rule == rule and sign.is_in_force(permits, day, minute) }
   }
 
   decide(signs.filter(sign => sign.is_in_force(permits, day, minute)))
@@ -112,4 +131,12 @@ proof fn answer_is_steady(
     signs.filter(sign => sign.is_in_force(permits, day, start)),
     signs.filter(sign => sign.is_in_force(permits, day, minute)),
   )
+}
+
+spec fn allows_more_than(answer: Answer, minutes: Int) -> Bool {
+  match answer.verdict {
+    :settled(:unlimited) => true
+    :settled(:limited(allowed)) => allowed > minutes
+    :settled(:no_parking) | :conflict => false
+  }
 }
