@@ -32,18 +32,7 @@ fn names_on(holidays: [Holiday], day_number: Int) -> List<Text> {
 }
 
 pub fn Day.new(date: time.Date, holidays: [Holiday]) -> Day {
-  claim result.date == date and result.weekday == date.weekday()
-  claim every name: Text {
-    result.holidays.has(name) == any holiday in holidays {
-      holiday.name == name and holiday.date.day_number() == date.day_number()
-    }
-  }
-
-  claim every name: Text {
-    result.holidays_yesterday.has(name) == any holiday in holidays {
-      holiday.name == name and holiday.date.day_number() + 1 == date.day_number()
-    }
-  }
+  claim result.date == date and is_true_to_calendar(result, holidays)
 
   Day {
     date,
@@ -56,7 +45,36 @@ pub fn Day.new(date: time.Date, holidays: [Holiday]) -> Day {
 // Returns Monday to Sunday of the week that has `date`, or none if part of that week is outside the
 // years 0 to 9999.
 pub fn week_of(date: time.Date, holidays: [Holiday]) -> List<Day>? {
+  claim if 0 < date.year < 9999 { result is not none }
+
+  // There are seven dates in a row, from a Monday, and `date` is one of them.
+  claim if result is some(week) { week.size == 7 and week[date.weekday() - 1].date == date }
+  claim if result is some(week) {
+    every i, day in week {
+      day.weekday == i + 1 and day.date.day_number() == week[0].date.day_number() + i
+    }
+  }
+
+  claim if result is some(week) {
+    every day in week { is_true_to_calendar(day, holidays) }
+  }
+
   monday = try date.plus_days(1 - date.weekday())
   sunday = try monday.plus_days(6)
   monday.through(sunday).map(each_date => Day(each_date, holidays))
+}
+
+// The day has its date's weekday, and exactly the holidays of that date and of the one before.
+pub spec fn is_true_to_calendar(day: Day, holidays: [Holiday]) -> Bool {
+  day.weekday == day.date.weekday()
+    and are_names_on(day.holidays, holidays, day.date.day_number())
+    and are_names_on(day.holidays_yesterday, holidays, day.date.day_number() - 1)
+}
+
+spec fn are_names_on(names: [Text], holidays: [Holiday], day_number: Int) -> Bool {
+  every name: Text {
+    names.has(name) == any holiday in holidays {
+      holiday.name == name and holiday.date.day_number() == day_number
+    }
+  }
 }

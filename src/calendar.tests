@@ -16,3 +16,8 @@ test "Monday knows of a holiday on the Sunday before the week" {
 test "a week that runs off the calendar is refused" {
   expect week_of(date(each("0000-01-01", "9999-12-31")), []) is none
 }
+
+test "the first and last whole weeks are accepted, and no day beyond them" {
+  expect week_of(date(each("0000-01-03", "9999-12-26")), []) is not none
+  expect week_of(date(each("0000-01-02", "9999-12-27")), []) is none
+}

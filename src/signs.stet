@@ -1,5 +1,5 @@
 // What a sign says, and when it binds a driver.
-import ./calendar { Day, Minute, Weekday, minutes_per_day }
+import ./calendar { Day, Holiday, Minute, Weekday, is_true_to_calendar, minutes_per_day }
 
 // A distance along a curb, in whatever unit the city uses.
 pub type Distance = Decimal(2)
@@ -83,6 +83,30 @@ pub fn Sign.is_in_force(self, permits: [Text], day: Day, minute: Minute) -> Bool
       or (window.began_yesterday_and_covers(day, minute)
         and not @excepts_a_holiday(day.holidays_yesterday))
   })
+}
+
+// Overnight hours that bind a driver in the evening go on to their end on the next date, even if
+// that's a holiday or the Monday of another week.
+pub proof fn night_runs_past_midnight(
+  sign: Sign,
+  permits: [Text],
+  holidays: [Holiday],
+  evening: Day,
+  morning: Day,
+) {
+  require is_true_to_calendar(evening, holidays) and is_true_to_calendar(morning, holidays)
+  require morning.date.day_number() == evening.date.day_number() + 1
+
+  claim every window in sign.windows {
+    if window.weekday == evening.weekday and sign.is_in_force(permits, evening, 1439) {
+      every minute in 0..window.end - 1440 { sign.is_in_force(permits, morning, minute) }
+    }
+  }
+
+  prove morning.weekday_yesterday() == evening.weekday
+  prove every name in morning.holidays_yesterday { evening.holidays.has(name) }
+  prove if sign.is_in_force(permits, evening, 1439) { not names_holiday(sign, evening.holidays) }
+  prove if names_holiday(sign, morning.holidays_yesterday) { names_holiday(sign, evening.holidays) }
 }
 
 // Returns the first start or end of this window that's between `minute` and `limit`, or else
