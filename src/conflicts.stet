@@ -17,7 +17,7 @@ fn shared_hours(a: Sign, b: Sign, day: Day) -> List<Hours> {
     lists_minute(result, day, minute) == are_both_in_force(a, b, day, minute)
   }
 
-  claim every hours in result { hours.weekday == day.weekday }
+  claim every hours in result { is_shared(hours, a, b, day) }
 
   var found = List<Hours>(), start = 0
   while start < minutes_per_day {
@@ -52,13 +52,8 @@ fn are_both_in_force(a: Sign, b: Sign, day: Day, minute: Minute) -> Bool {
 }
 
 fn conflict_between(first: Frozen<Sign>, second: Frozen<Sign>, week: [Day]) -> Conflict? {
-  claim if result is some(conflict) {
-    conflict.first == first
-      and conflict.second == second
-      and contradict(first, second)
-      and conflict.span.from == max(first.span.from, second.span.from)
-      and conflict.span.to == min(first.span.to, second.span.to)
-  }
+  claim if result is some(conflict) { conflict.first == first and conflict.second == second }
+  claim if result is some(conflict) { is_real(conflict, week) }
 
   claim if contradict(first, second) {
     every day in week {
@@ -87,6 +82,11 @@ pub fn find(signs: [Frozen<Sign>], week: [Day]) -> List<Conflict> {
     }
   }
 
+  // Nothing else is flagged.
+  claim every conflict in result {
+    signs.has(conflict.first) and signs.has(conflict.second) and is_real(conflict, week)
+  }
+
   var found = List<Conflict>()
   for i, first in signs {
     for j in i + 1..signs.size {
@@ -95,6 +95,25 @@ pub fn find(signs: [Frozen<Sign>], week: [Day]) -> List<Conflict> {
   }
 
   found
+}
+
+// The signs disagree, the place is just what they share, and there's at least one minute in the
+// hours, and none in which either sign is out of force.
+spec fn is_real(conflict: Conflict, week: [Day]) -> Bool {
+  Conflict { first, second, span, hours } = conflict
+  contradict(first, second)
+    and span.from == max(first.span.from, second.span.from)
+    and span.to == min(first.span.to, second.span.to)
+    and hours.size > 0
+    and every part in hours {
+      any day in week { is_shared(part, first, second, day) }
+    }
+}
+
+spec fn is_shared(hours: Hours, a: Sign, b: Sign, day: Day) -> Bool {
+  hours.weekday == day.weekday and every minute in hours.start..hours.end {
+    a.is_in_force([], day, minute) and b.is_in_force([], day, minute)
+  }
 }
 
 spec fn contradict(a: Sign, b: Sign) -> Bool {
