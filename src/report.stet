@@ -81,7 +81,7 @@ fn sign_text(sign: Sign, valid_permits: [Text]) -> Text {
 
 fn week_text(driver: Str, signs: [Frozen<Sign>], permits: [Text], week: [Day]) -> Text {
   days = week.map(day => {
-    rows = periods(signs, permits, day).map(period => period_cells(period, permits))
+    rows = periods(signs, permits, day).map(period => period_cells(period))
     DayRows { weekday: day.weekday, rows }
   })
 
@@ -109,17 +109,10 @@ fn table_text(title: Str, take days: List<DayRows>) -> Text {
   text
 }
 
-fn period_cells(period: Period, permits: [Text]) -> List<Text> {
+fn period_cells(period: Period) -> List<Text> {
   ids = period.answer.signs.map(sign => sign.id)
   var reason = if ids.is_empty() { "no sign" } else { ids.join(", ") }
-  lifts = period.lifted.map(sign => {
-    if sign.excepts_a_permit(permits) {
-      "permit lifts {sign.id}"
-    } else {
-      "holiday lifts {sign.id}"
-    }
-  })
-
+  lifts = period.lifted.map(lift => "{lift.cause.name} lifts {lift.sign.id}")
   if not lifts.is_empty() { reason.add(" ({lifts.join(", ")})") }
 
   [hours_text(period.start, period.end), verdict_text(period.answer.verdict), reason]

@@ -150,11 +150,11 @@ spec fn holidays_at_start(window: Window, day: Day, minute: Int) -> [Text] {
   if minutes_into(window, day, minute) <= minute { day.holidays } else { day.holidays_yesterday }
 }
 
-spec fn names_permit(sign: Sign, permits: [Text]) -> Bool {
+pub spec fn names_permit(sign: Sign, permits: [Text]) -> Bool {
   any permit in permits { sign.except_permits.has(permit) }
 }
 
-spec fn names_holiday(sign: Sign, holidays: [Text]) -> Bool {
+pub spec fn names_holiday(sign: Sign, holidays: [Text]) -> Bool {
   match sign.except_holidays {
     :every_holiday => holidays.size > 0
     :named(names) => any holiday in holidays { names.has(holiday) }

@@ -1,11 +1,15 @@
 // Divides a day on one stretch into periods, each with one answer for a given driver.
 import ./answers { Answer, decide, follows_from }
 import ./calendar { Day, Minute, minutes_per_day }
-import ./signs { Sign, is_steady }
+import ./signs { Sign, is_steady, names_holiday, names_permit }
 
-// `lifted` explains an answer. It has the signs that would have had a say, but for a permit or a
-// holiday.
-pub data Period { start: Minute, end: Int, answer: Answer, lifted: List<Frozen<Sign>> }
+pub type Cause = permit | holiday
+
+// A sign whose hours are running, and why it doesn't bind the driver.
+pub data Lift { sign: Frozen<Sign>, cause: Cause }
+
+// `lifted` explains an answer. It leaves out any sign that one of the answer's signs outranks.
+pub data Period { start: Minute, end: Int, answer: Answer, lifted: List<Lift> }
   where start < end <= minutes_per_day
 
 fn answer_at(signs: [Frozen<Sign>], permits: [Text], day: Day, minute: Minute) -> Answer {
@@ -48,12 +52,19 @@ fn lifted_at(
   day: Day,
   minute: Minute,
   answer: Answer,
-) -> List<Frozen<Sign>> {
-  signs.filter(sign => {
-    sign.is_scheduled(day, minute)
-      and not sign.is_in_force(permits, day, minute)
-      and answer.signs.all(deciding => sign.rank <= deciding.rank)
-  })
+) -> List<Lift> {
+  claim every lift in result { signs.has(lift.sign) and is_true(lift, permits, day, minute) }
+
+  signs
+    .filter(sign => {
+      sign.is_scheduled(day, minute)
+        and not sign.is_in_force(permits, day, minute)
+        and answer.signs.all(deciding => sign.rank <= deciding.rank)
+    })
+    .map(sign => Lift {
+      sign,
+      cause: if sign.excepts_a_permit(permits) { :permit } else { :holiday },
+    })
 }
 
 fn next_change(signs: [Frozen<Sign>], day: Day, minute: Minute) -> Int {
@@ -79,6 +90,9 @@ pub fn periods(signs: [Frozen<Sign>], permits: [Text], day: Day) -> List<Period>
     }
   }
 
+  // So is each note that a sign is lifted.
+  claim every period in result { has_true_lifts(period, signs, permits, day) }
+
   var day_so_far = List<Period>(), start = 0
   while start < minutes_per_day {
     // Lengthening the last period keeps this true, since the answer is the same.
@@ -88,6 +102,8 @@ pub fn periods(signs: [Frozen<Sign>], permits: [Text], day: Day) -> List<Period>
       }
     }
 
+    invariant every period in day_so_far { has_true_lifts(period, signs, permits, day) }
+
     end = next_change(signs, day, start)
     answer = answer_at(signs, permits, day, start)
     prove every minute in start..end { answer == answer_at(signs, permits, day, minute) } by {
@@ -95,6 +111,10 @@ pub fn periods(signs: [Frozen<Sign>], permits: [Text], day: Day) -> List<Period>
     }
 
     lifted = lifted_at(signs, permits, day, start, answer)
+    prove every lift in lifted {
+      every minute in start..end { is_true(lift, permits, day, minute) }
+    }
+
     if day_so_far.last() is some(last) and last.answer == answer and last.lifted == lifted {
       day_so_far[day_so_far.size - 1].end = end
     } else {
@@ -139,4 +159,22 @@ spec fn allows_more_than(answer: Answer, minutes: Int) -> Bool {
     :settled(:limited(allowed)) => allowed > minutes
     :settled(:no_parking) | :conflict => false
   }
+}
+
+spec fn has_true_lifts(period: Period, signs: [Frozen<Sign>], permits: [Text], day: Day) -> Bool {
+  every lift in period.lifted {
+    signs.has(lift.sign)
+      and every minute in period.start..period.end { is_true(lift, permits, day, minute) }
+  }
+}
+
+// The sign's hours are running, it isn't in force, and it names the permit or the holiday.
+spec fn is_true(lift: Lift, permits: [Text], day: Day, minute: Minute) -> Bool {
+  lift.sign.is_scheduled(day, minute)
+    and not lift.sign.is_in_force(permits, day, minute)
+    and match lift.cause {
+      :permit => names_permit(lift.sign, permits)
+      :holiday =>
+        names_holiday(lift.sign, day.holidays) or names_holiday(lift.sign, day.holidays_yesterday)
+    }
 }

@@ -5,7 +5,8 @@ fn ids(signs: [Frozen<Sign>]) -> Text { signs.map(each_sign => each_sign.id).joi
 // Each period is shown as its hours, the signs that decide it and then those that are lifted.
 fn shown(signs: [Sign], permits: [Text], today: Day) -> List<Text> {
   periods(signs.map(each_sign => Frozen.of(each_sign)), permits, today).map(period => {
-    "{period.start / 60}-{period.end / 60} {ids(period.answer.signs)}/{ids(period.lifted)}"
+    lifted = period.lifted.map(lift => lift.sign)
+    "{period.start / 60}-{period.end / 60} {ids(period.answer.signs)}/{ids(lifted)}"
   })
 }
 
