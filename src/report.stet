@@ -3,10 +3,10 @@ import unicode
 import ./answers { Verdict }
 import ./calendar { Day, Weekday }
 import ./conflicts { Conflict }
-import ./curbs { Stretch }
+import ./curbs { Posting, Stretch }
 import ./notation { days_text, distance_text, hours_text, rule_text }
 import ./signs { Sign, Span }
-import ./timetable { Period, periods }
+import ./timetable { Period, periods_for }
 
 pub fn heading(week: [Day]) -> Text {
   monday = week[0]
@@ -22,21 +22,20 @@ pub fn heading(week: [Day]) -> Text {
 // With no `permits`, there's a timetable for a driver without one, and one for each permit that
 // counts on the stretch.
 pub fn stretch_text(curb: Str, stretch: Stretch, week: [Day], permits: [Text]) -> Text {
-  signs = stretch.posting.signs
-  zones = stretch.posting.zones
+  posting = stretch.posting
+  zones = posting.zones
   var text = "\n{place_text(curb, stretch.span)}\n"
-  for sign in signs { text.add("  {sign_text(sign, zones)}\n") }
+  for sign in posting.signs { text.add("  {sign_text(sign, zones)}\n") }
 
   if not permits.is_empty() {
-    counted = permits.filter(permit => zones.has(permit))
-    text.add(week_text("With permit {permits.join(" and ")}", signs, counted, week))
+    text.add(week_text("With permit {permits.join(" and ")}", posting, permits, week))
   } else if zones.is_empty() {
-    text.add(week_text("Every driver", signs, [], week))
+    text.add(week_text("Every driver", posting, [], week))
   } else {
-    text.add(week_text("Without permit {zones.join(" or ")}", signs, [], week))
+    text.add(week_text("Without permit {zones.join(" or ")}", posting, [], week))
     alone = if zones.size > 1 { " alone" } else { "" }
     for zone in zones {
-      text.add(week_text("With permit {zone}{alone}", signs, [zone], week))
+      text.add(week_text("With permit {zone}{alone}", posting, [zone], week))
     }
   }
 
@@ -79,9 +78,9 @@ fn sign_text(sign: Sign, valid_permits: [Text]) -> Text {
   "{sign.id} ({sign.kind}, rank {sign.rank}): {rule_text(sign.rule)}, {sign.when}{except}"
 }
 
-fn week_text(driver: Str, signs: [Frozen<Sign>], permits: [Text], week: [Day]) -> Text {
+fn week_text(driver: Str, posting: Posting, held: [Text], week: [Day]) -> Text {
   days = week.map(day => {
-    rows = periods(signs, permits, day).map(period => period_cells(period))
+    rows = periods_for(posting, held, day).map(period => period_cells(period))
     DayRows { weekday: day.weekday, rows }
   })
 

@@ -1,6 +1,7 @@
 // Divides a day on one stretch into periods, each with one answer for a given driver.
 import ./answers { Answer, decide, follows_from }
 import ./calendar { Day, Minute, minutes_per_day }
+import ./curbs { Posting }
 import ./signs { Sign, is_steady, names_holiday, names_permit }
 
 pub type Cause = permit | holiday
@@ -78,10 +79,39 @@ fn next_change(signs: [Frozen<Sign>], day: Day, minute: Minute) -> Int {
   next
 }
 
-pub fn periods(signs: [Frozen<Sign>], permits: [Text], day: Day) -> List<Period> {
-  // The periods run from midnight to midnight, with no gap and no overlap.
-  claim result.size > 0 and result[0].start == 0 and result[result.size - 1].end == 1440
-  claim every i in 1..result.size { result[i - 1].end == result[i].start }
+// Returns the day's periods for a driver who holds these permits, whether or not they count here.
+pub fn periods_for(posting: Posting, held: [Text], day: Day) -> List<Period> {
+  claim fills_the_day(result)
+
+  // A permit lifts a sign only if the sign names it and the place is in its zone.
+  claim every period in result {
+    every minute in period.start..period.end {
+      follows_from(period.answer, posting.signs.filter(sign => {
+        sign.is_in_force([], day, minute) and not is_excused(sign, posting.zones, held)
+      }))
+    }
+  }
+
+  permits = held.filter(permit => posting.zones.has(permit))
+  prove every sign in posting.signs {
+    names_permit(sign, permits) == is_excused(sign, posting.zones, held)
+  }
+
+  prove every minute in 0..1440 {
+    identical(
+      posting.signs.filter(sign => sign.is_in_force(permits, day, minute)),
+      posting.signs.filter(sign => {
+        sign.is_in_force([], day, minute) and not is_excused(sign, posting.zones, held)
+      }),
+    )
+  }
+
+  periods(posting.signs, permits, day)
+}
+
+// This trusts that all of the permits count here, so other modules have to use `periods_for`.
+fn periods(signs: [Frozen<Sign>], permits: [Text], day: Day) -> List<Period> {
+  claim fills_the_day(result)
 
   // A period's answer is right for every minute of it, though it's worked out only for the first.
   claim every period in result {
@@ -151,6 +181,18 @@ proof fn answer_is_steady(
     signs.filter(sign => sign.is_in_force(permits, day, start)),
     signs.filter(sign => sign.is_in_force(permits, day, minute)),
   )
+}
+
+// The periods run from midnight to midnight, with no gap and no overlap.
+spec fn fills_the_day(all: [Period]) -> Bool {
+  all.size > 0
+    and all[0].start == 0
+    and all[all.size - 1].end == 1440
+    and every i in 1..all.size { all[i - 1].end == all[i].start }
+}
+
+pub spec fn is_excused(sign: Sign, zones: [Text], held: [Text]) -> Bool {
+  any permit in held { sign.except_permits.has(permit) and zones.has(permit) }
 }
 
 spec fn allows_more_than(answer: Answer, minutes: Int) -> Bool {

@@ -1,3 +1,4 @@
+import ./answers { Verdict }
 import ./samples { day, hours, sign }
 
 fn ids(signs: [Frozen<Sign>]) -> Text { signs.map(each_sign => each_sign.id).join("") }
@@ -28,4 +29,12 @@ test "Monday begins with Sunday's ban, which an outranked sign doesn't divide" {
 test "a lifted sign is named only where it would have had a say" {
   expect shown([night_ban(), day_limit()], ["A"], day(1))
     == ["0-6 n/", "6-18 /d", "18-22 /", "22-24 n/"]
+}
+
+test "a permit that the sign names lifts it only inside that permit's zone" {
+  (zone, verdict) = each(("A", Verdict.settled(:unlimited)), ("B", Verdict.settled(:limited(120))))
+  posting = Posting { signs: [Frozen.of(day_limit())], zones: [zone] }
+  at_noon =
+    periods_for(posting, ["A", "B"], day(1)).filter(period => period.start <= 720 < period.end)
+  expect at_noon.map(period => period.answer.verdict) == [verdict]
 }
