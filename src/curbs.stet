@@ -89,7 +89,7 @@ spec fn has_no_edge(span: Span, from: Distance, to: Distance) -> Bool {
   not (from < span.from < to) and not (from < span.to < to)
 }
 
-spec fn has_its_signs(stretch: Stretch, signs: [Frozen<Sign>]) -> Bool {
+pub spec fn has_its_signs(stretch: Stretch, signs: [Frozen<Sign>]) -> Bool {
   stretch.posting.signs.all(sign => signs.has(sign)) and every sign in signs {
     if stretch.posting.signs.has(sign) {
       sign.span.from <= stretch.span.from and stretch.span.to <= sign.span.to
@@ -99,7 +99,7 @@ spec fn has_its_signs(stretch: Stretch, signs: [Frozen<Sign>]) -> Bool {
   }
 }
 
-spec fn permit_counts(
+pub spec fn permit_counts(
   name: Text,
   point: Distance,
   signs: [Frozen<Sign>],
@@ -109,7 +109,7 @@ spec fn permit_counts(
     and any sign in signs { sign.except_permits.has(name) }
 }
 
-spec fn has_its_zones(stretch: Stretch, zones: [ZonePart]) -> Bool {
+pub spec fn has_its_zones(stretch: Stretch, zones: [ZonePart]) -> Bool {
   every point: Distance {
     if stretch.span.from <= point < stretch.span.to {
       every name: Text {

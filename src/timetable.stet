@@ -86,9 +86,7 @@ pub fn periods_for(posting: Posting, held: [Text], day: Day) -> List<Period> {
   // A permit lifts a sign only if the sign names it and the place is in its zone.
   claim every period in result {
     every minute in period.start..period.end {
-      follows_from(period.answer, posting.signs.filter(sign => {
-        sign.is_in_force([], day, minute) and not is_excused(sign, posting.zones, held)
-      }))
+      is_right_under(period.answer, posting, held, day, minute)
     }
   }
 
@@ -189,6 +187,18 @@ spec fn fills_the_day(all: [Period]) -> Bool {
     and all[0].start == 0
     and all[all.size - 1].end == 1440
     and every i in 1..all.size { all[i - 1].end == all[i].start }
+}
+
+pub spec fn is_right_under(
+  answer: Answer,
+  posting: Posting,
+  held: [Text],
+  day: Day,
+  minute: Minute,
+) -> Bool {
+  follows_from(answer, posting.signs.filter(sign => {
+    sign.is_in_force([], day, minute) and not is_excused(sign, posting.zones, held)
+  }))
 }
 
 pub spec fn is_excused(sign: Sign, zones: [Text], held: [Text]) -> Bool {

@@ -1,0 +1,103 @@
+// Joins the other modules' claims into rules about one driver, at one place and time on a curb.
+// Nothing here runs.
+import ./answers { Answer, follows_from }
+import ./calendar { Day, Minute }
+import ./curbs { Curb, Stretch, has_its_signs, has_its_zones, permit_counts }
+import ./signs { Distance, Sign }
+import ./timetable { Period, is_excused, is_right_under, periods_for }
+
+pub data Visit { point: Distance, day: Day, minute: Minute, held: List<Text> }
+
+// The timetable's answer is the one that the whole curb's signs and zones give for that very point
+// and minute, however the curb was cut and the day divided.
+pub proof fn timetable_is_right(curb: Curb, visit: Visit, stretch: Stretch, period: Period) {
+  require curb.stretches().has(stretch) and stretch.span.from <= visit.point < stretch.span.to
+  require periods_for(stretch.posting, visit.held, visit.day).has(period)
+  require period.start <= visit.minute < period.end
+
+  claim is_right(period.answer, curb, visit)
+
+  stretch_speaks_for_curb(period.answer, curb, visit, stretch)
+}
+
+// Listing a curb's signs and zones in another order gives the same verdict, from the same signs.
+pub proof fn order_is_ignored(curb: Curb, other: Curb, visit: Visit, a: Answer, b: Answer) {
+  require have_same_items(curb.signs, other.signs) and have_same_items(curb.zones, other.zones)
+  require is_right(a, curb, visit) and is_right(b, other, visit)
+
+  claim a.verdict == b.verdict and have_same_items(a.signs, b.signs)
+
+  binding = curb.signs.filter(sign => binds(sign, curb, visit))
+  binding_other = other.signs.filter(sign => binds(sign, other, visit))
+  prove every sign in curb.signs { binds(sign, curb, visit) == binds(sign, other, visit) }
+  prove have_same_items(binding, binding_other)
+  follows_from_any_order(b, binding_other, binding)
+  only_one_answer_follows(a, b, binding)
+}
+
+proof fn stretch_speaks_for_curb(answer: Answer, curb: Curb, visit: Visit, stretch: Stretch) {
+  require has_its_signs(stretch, curb.signs) and has_its_zones(stretch, curb.zones)
+  require stretch.span.from <= visit.point < stretch.span.to
+  require is_right_under(answer, stretch.posting, visit.held, visit.day, visit.minute)
+
+  claim is_right(answer, curb, visit)
+
+  posting = stretch.posting
+  on_stretch = posting.signs.filter(sign => {
+    sign.is_in_force([], visit.day, visit.minute)
+      and not is_excused(sign, posting.zones, visit.held)
+  })
+
+  on_curb = curb.signs.filter(sign => binds(sign, curb, visit))
+  prove follows_from(answer, on_stretch)
+  prove every name: Text {
+    posting.zones.has(name) == permit_counts(name, visit.point, posting.signs, curb.zones)
+  }
+
+  prove every sign in posting.signs {
+    is_excused(sign, posting.zones, visit.held) == has_valid_permit(sign, curb, visit)
+  }
+
+  prove every sign in on_stretch { on_curb.has(sign) }
+  prove every sign in on_curb { on_stretch.has(sign) }
+  follows_from_any_order(answer, on_stretch, on_curb)
+}
+
+proof fn follows_from_any_order(answer: Answer, a: [Frozen<Sign>], b: [Frozen<Sign>]) {
+  require follows_from(answer, a) and have_same_items(a, b)
+
+  claim follows_from(answer, b)
+}
+
+proof fn only_one_answer_follows(a: Answer, b: Answer, in_force: [Frozen<Sign>]) {
+  require follows_from(a, in_force) and follows_from(b, in_force)
+
+  claim a.verdict == b.verdict and have_same_items(a.signs, b.signs)
+
+  if in_force.min_by(sign => sign.rank) is some(best) {
+    prove every sign in in_force { best.rank <= sign.rank }
+  }
+}
+
+spec fn is_right(answer: Answer, curb: Curb, visit: Visit) -> Bool {
+  follows_from(answer, curb.signs.filter(sign => binds(sign, curb, visit)))
+}
+
+spec fn binds(sign: Sign, curb: Curb, visit: Visit) -> Bool {
+  sign.span.from <= visit.point < sign.span.to
+    and sign.is_in_force([], visit.day, visit.minute)
+    and not has_valid_permit(sign, curb, visit)
+}
+
+// The driver holds a permit that the sign excepts, and is inside its zone.
+spec fn has_valid_permit(sign: Sign, curb: Curb, visit: Visit) -> Bool {
+  any zone in curb.zones {
+    visit.held.has(zone.name)
+      and sign.except_permits.has(zone.name)
+      and zone.span.from <= visit.point < zone.span.to
+  }
+}
+
+spec fn have_same_items<T: Exact + Equal>(a: [T], b: [T]) -> Bool {
+  (every item in a { b.has(item) }) and every item in b { a.has(item) }
+}
