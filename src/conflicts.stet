@@ -1,7 +1,7 @@
 // Finds where and when signs of equal rank disagree.
 //
 // The search is for a driver with no permit. A permit only lifts signs, so no other driver can meet
-// a conflict that this one doesn't.
+// a conflict that this one doesn't, as guarantees.stet proves.
 import ./answers { disagree }
 import ./calendar { Day, Minute, Weekday, minutes_per_day }
 import ./signs { Sign, Span }
@@ -82,6 +82,8 @@ pub fn find(signs: [Frozen<Sign>], week: [Day]) -> List<Conflict> {
     }
   }
 
+  claim misses_nothing(result, signs, week)
+
   // Nothing else is flagged.
   claim every conflict in result {
     signs.has(conflict.first) and signs.has(conflict.second) and is_real(conflict, week)
@@ -97,9 +99,32 @@ pub fn find(signs: [Frozen<Sign>], week: [Day]) -> List<Conflict> {
   found
 }
 
+// Each minute in which two signs contradict each other is listed in a conflict between them.
+pub spec fn misses_nothing(found: [Conflict], signs: [Frozen<Sign>], week: [Day]) -> Bool {
+  every a in signs {
+    every b in signs {
+      every day in week {
+        every minute in 0..1440 {
+          if contradict(a, b)
+              and a.is_in_force([], day, minute)
+              and b.is_in_force([], day, minute) {
+            any conflict in found {
+              is_between(conflict, a, b) and lists_minute(conflict.hours, day, minute)
+            }
+          }
+        }
+      }
+    }
+  }
+}
+
+pub spec fn is_between(conflict: Conflict, a: Frozen<Sign>, b: Frozen<Sign>) -> Bool {
+  (conflict.first == a and conflict.second == b) or (conflict.first == b and conflict.second == a)
+}
+
 // The signs disagree, the place is just what they share, and there's at least one minute in the
 // hours, and none in which either sign is out of force.
-spec fn is_real(conflict: Conflict, week: [Day]) -> Bool {
+pub spec fn is_real(conflict: Conflict, week: [Day]) -> Bool {
   Conflict { first, second, span, hours } = conflict
   contradict(first, second)
     and span.from == max(first.span.from, second.span.from)
@@ -120,7 +145,7 @@ spec fn contradict(a: Sign, b: Sign) -> Bool {
   a.rank == b.rank and a.rule != b.rule and a.span.from < b.span.to and b.span.from < a.span.to
 }
 
-spec fn lists_minute(listed: [Hours], day: Day, minute: Int) -> Bool {
+pub spec fn lists_minute(listed: [Hours], day: Day, minute: Int) -> Bool {
   any hours in listed {
     hours.weekday == day.weekday and hours.start <= minute < hours.end
   }

@@ -2,6 +2,7 @@
 // Nothing here runs.
 import ./answers { Answer, follows_from }
 import ./calendar { Day, Minute }
+import ./conflicts { Conflict, find, is_between, is_real, lists_minute, misses_nothing }
 import ./curbs { Curb, Stretch, has_its_signs, has_its_zones, permit_counts }
 import ./signs { Distance, Sign }
 import ./timetable { Period, is_excused, is_right_under, periods_for }
@@ -33,6 +34,66 @@ pub proof fn order_is_ignored(curb: Curb, other: Curb, visit: Visit, a: Answer, 
   prove have_same_items(binding, binding_other)
   follows_from_any_order(b, binding_other, binding)
   only_one_answer_follows(a, b, binding)
+}
+
+// If any driver is shown a conflict, each sign that it names is flagged, at that point and minute.
+pub proof fn shown_conflict_is_flagged(
+  curb: Curb,
+  week: [Day],
+  visit: Visit,
+  answer: Answer,
+  found: [Conflict],
+) {
+  require identical(found, find(curb.signs, week)[..])
+  require week.has(visit.day) and is_right(answer, curb, visit) and answer.verdict is :conflict
+
+  claim answer.signs.size > 0
+  claim every sign in answer.signs {
+    any conflict in found {
+      covers(conflict, visit) and (conflict.first == sign or conflict.second == sign)
+    }
+  }
+
+  binding = curb.signs.filter(sign => binds(sign, curb, visit))
+  prove misses_nothing(found, curb.signs, week)
+  prove every conflict in found { is_real(conflict, week) }
+  prove every a in binding {
+    every b in binding {
+      if a.rank == b.rank and a.rule != b.rule {
+        any conflict in found { covers(conflict, visit) and is_between(conflict, a, b) }
+      }
+    }
+  }
+}
+
+// A flagged point and minute is never legal parking, unless the driver's permit lifts one of the
+// two signs there.
+pub proof fn flagged_time_is_not_legal(
+  curb: Curb,
+  week: [Day],
+  visit: Visit,
+  answer: Answer,
+  conflict: Conflict,
+) {
+  require every i, day in week { day.weekday == i + 1 }  // as week_of claims
+  require week.has(visit.day) and is_right(answer, curb, visit)
+  require find(curb.signs, week).has(conflict) and covers(conflict, visit)
+  require not has_valid_permit(conflict.first, curb, visit)
+  require not has_valid_permit(conflict.second, curb, visit)
+
+  claim answer.verdict is :conflict | :settled(:no_parking)
+
+  binding = curb.signs.filter(sign => binds(sign, curb, visit))
+  prove is_real(conflict, week)
+  prove every day in week {
+    if day.weekday == visit.day.weekday { day == visit.day }
+  }
+
+  prove binds(conflict.first, curb, visit) and binds(conflict.second, curb, visit)
+  prove binding.has(conflict.first) and binding.has(conflict.second)
+  if binding.min_by(sign => sign.rank) is some(best) {
+    prove every sign in binding { best.rank <= sign.rank }
+  }
 }
 
 proof fn stretch_speaks_for_curb(answer: Answer, curb: Curb, visit: Visit, stretch: Stretch) {
@@ -96,6 +157,11 @@ spec fn has_valid_permit(sign: Sign, curb: Curb, visit: Visit) -> Bool {
       and sign.except_permits.has(zone.name)
       and zone.span.from <= visit.point < zone.span.to
   }
+}
+
+spec fn covers(conflict: Conflict, visit: Visit) -> Bool {
+  conflict.span.from <= visit.point < conflict.span.to
+    and lists_minute(conflict.hours, visit.day, visit.minute)
 }
 
 spec fn have_same_items<T: Exact + Equal>(a: [T], b: [T]) -> Bool {
