@@ -1,6 +1,6 @@
 // These tests run the real main on a simulated machine, which has the example city in city/.
 import server/scenarios { CommandResult, run_command, start_command, write_file }
-import ./model { Town, printed_facts }
+import ./model { Request, Town, printed_facts }
 
 const example = embed "../example/"
 
@@ -155,21 +155,29 @@ test "a reader that goes away ends the tool with 141" with scenarios {
   })
 }
 
-fn run_in(town: Town, options: Str, backward: Bool = false) -> CommandResult {
+fn run_in(town: Town, request: Request, backward: Bool = false) -> CommandResult {
   for (name, text) in town.files(backward) { write_file("city/{name}", text) }
-  run_command("city --week 2027-01-11 {options}")
+  run_command("city {request.options()}")
+}
+
+fn expect_model(town: Town, request: Request) {
+  outcome = run_in(town, request)
+  expect printed_facts(outcome.stdout, outcome.exit_code) == town.facts(request)
 }
 
 test "every answer and every flag matches the model" (town: Town) with scenarios {
   with_city(() => {
-    outcome = run_in(town, "")
-    expected = town.facts(unit => town.usual_drivers(unit))
-    expect printed_facts(outcome.stdout) == expected
-    expect outcome.exit_code == if expected.any(fact => fact.contains(" and ")) { 1 } else { 0 }
-    expect printed_facts(run_in(town, "--permit A --permit B").stdout) == town.facts(_ => ["AB"])
+    expect_model(town, Request {})
+    expect_model(town, Request { holds_a: true, holds_b: true })
   })
 }
 
+test "any mix of options matches the model" (town: Town, request: Request) with scenarios {
+  with_city(() => expect_model(town, request))
+}
+
 test "the order of the rows makes no difference to what's printed" (town: Town) with scenarios {
-  with_city(() => { expect run_in(town, "", backward: true) == run_in(town, "") })
+  with_city(() => {
+    expect run_in(town, Request {}, backward: true) == run_in(town, Request {})
+  })
 }

@@ -1,10 +1,19 @@
-// A slow model of the rules, which shares nothing with the program. Its city has one curb of four
+// A slow model of the rules, which shares nothing with the program. Its city has two curbs of four
 // units, and its day has six slots of four hours. Day 0 is the Sunday before the week.
 type Unit = Int where 0 <= it <= 3
 type Slot = Int where 0 <= it <= 5
 type DayOfWeek = Int where 0 <= it <= 6
 type Rank = Int where 1 <= it <= 3
 type Feast = ordinary | spring | fall
+
+// One name begins with the other, and the units have uneven lengths. These are in order of name.
+table Street | title: Str | ends: Str {
+  elm        | "Elm"      | "0 1 2 3 4"
+  elm_east   | "Elm east" | "0 0.01 2 9.5 10"
+}
+
+// The units from one of these to the other, in either order.
+data Place { street: Street, units: (Unit, Unit) }
 
 table Wording | written: Str | printed: Str {
   ban         | "no parking" | "no parking"
@@ -20,7 +29,7 @@ table Lift    | written: Str {
 }
 
 data ModelSign {
-  ends: (Unit, Unit),
+  place: Place,
   rank: Rank,
   wording: Wording,
   first_day: DayOfWeek,
@@ -32,18 +41,42 @@ data ModelSign {
   lift: Lift,
 }
 
-type ModelSigns = List<ModelSign> where it.size <= 8
+type ModelSigns = List<ModelSign> where it.size <= 12
+type Places = List<Place> where 1 <= it.size <= 3
 
-// Zone A covers part of the curb, and zone B the whole city.
-pub data Town { signs: ModelSigns, zone_a: (Unit, Unit), feasts: [Feast; 8] }
+// Zone A covers some places, which may overlap, and zone B the whole city.
+pub data Town { signs: ModelSigns, zone_a: Places, feasts: [Feast; 8] }
+
+// What the command line asks for.
+pub data Request {
+  day: DayOfWeek = 0,
+  street: Street? = none,
+  holds_a: Bool = false,
+  holds_b: Bool = false,
+  only_conflicts: Bool = false,
+}
 
 const day_names: List<Text> = ["Mon", "Tue", "Wed", "Thu", "Fri", "Sat", "Sun"]
 
-fn has_unit(ends: (Unit, Unit), unit: Int) -> Bool {
-  min(ends.0, ends.1) <= unit <= max(ends.0, ends.1)
+fn Place.has(self, street: Street, unit: Int) -> Bool {
+  @street == street and min(@units.0, @units.1) <= unit <= max(@units.0, @units.1)
 }
 
-fn ends_cells(ends: (Unit, Unit)) -> Text { "{min(ends.0, ends.1)},{max(ends.0, ends.1) + 1}" }
+fn Place.cells(self) -> Text {
+  ends = @street.ends.words().list()
+  "{@street.title},{ends[min(@units.0, @units.1)]},{ends[max(@units.0, @units.1) + 1]}"
+}
+
+pub fn Request.options(self) -> Text {
+  var options = "--week 2027-01-{11 + @day}"
+  if @street is some(street) { options.add(" --curb '{street.title}'") }
+  if @holds_a { options.add(" --permit A") }
+  if @holds_b { options.add(" --permit B") }
+  if @only_conflicts { options.add(" --conflicts") }
+  options
+}
+
+fn id_text(id: Int) -> Text { "S{id.zero_pad(2)}" }
 
 fn ModelSign.row(self, id: Int) -> Text {
   var when = "{day_names[@first_day]}"
@@ -53,7 +86,7 @@ fn ModelSign.row(self, id: Int) -> Text {
   }
 
   permits = "{if @excepts_a { "A" } else { "" }};{if @excepts_b { "B" } else { "" }}"
-  "S{id},Elm,{ends_cells(@ends)},k{@rank},{@wording.written},{when},{permits},{@lift.written}"
+  "{id_text(id)},{@place.cells()},k{@rank},{@wording.written},{when},{permits},{@lift.written}"
 }
 
 // Returns each file's name and text, with the rows in order or backward.
@@ -65,10 +98,12 @@ pub fn Town.files(self, backward: Bool) -> List<(Text, Text)> {
 
   var signs: List<Text> = ["id,curb,from,to,kind,rule,when,except_permits,except_holidays"]
   for id, sign in @signs { signs.push(sign.row(id)) }
+  var zones: List<Text> = ["zone,curb,from,to", "B,*,,"]
+  for place in @zone_a { zones.push("A,{place.cells()}") }
   var sheets: List<(Text, List<Text>)> = [
-    ("curbs.csv", ["curb,length", "Elm,4"]),
+    ("curbs.csv", ["curb,length", "Elm east,10", "Elm,4"]),
     ("precedence.csv", ["kind,rank", "k1,1", "k2,2", "k3,3"]),
-    ("zones.csv", ["zone,curb,from,to", "A,Elm,{ends_cells(@zone_a)}", "B,*,,"]),
+    ("zones.csv", zones),
     ("holidays.csv", holidays),
     ("signs.csv", signs),
   ]
@@ -99,15 +134,22 @@ fn Town.paint(self, sign: ModelSign) -> Set<Int> {
   painted
 }
 
-fn Town.applying(self, painted: [Set<Int>], unit: Int, slot: Int, permits: Str) -> List<Int> {
+fn Town.posted(self, street: Street, unit: Int) -> List<Int> {
   var ids = List<Int>()
   for id, sign in @signs {
-    if sign.excepts_a and permits.has('A') and has_unit(@zone_a, unit) { continue }
-    if sign.excepts_b and permits.has('B') { continue }
-    if has_unit(sign.ends, unit) and painted[id].has(slot) { ids.push(id) }
+    if sign.place.has(street, unit) { ids.push(id) }
   }
 
   ids
+}
+
+fn Town.is_in_zone_a(self, street: Street, unit: Int) -> Bool {
+  @zone_a.any(place => place.has(street, unit))
+}
+
+fn Town.is_excused(self, id: Int, street: Street, unit: Int, permits: Str) -> Bool {
+  (@signs[id].excepts_a and permits.has('A') and @is_in_zone_a(street, unit))
+    or (@signs[id].excepts_b and permits.has('B'))
 }
 
 fn Town.clash(self, a: Int, b: Int) -> Bool {
@@ -120,59 +162,131 @@ fn Town.answer(self, ids: [Int]) -> Text {
     top = ids.filter(id => @signs[id].rank == rank)
     if top.is_empty() { continue }
     if clashing.size > 0 and top.any(id => @signs[id].wording != :ban) {
-      return "CONFLICT: do not park/{clashing.map(id => "S{id}").join(", ")}"
+      return "CONFLICT: do not park/{clashing.map(id_text).join(", ")}"
     }
 
-    return "{@signs[top[0]].wording.printed}/{top.map(id => "S{id}").join(", ")}"
+    return "{@signs[top[0]].wording.printed}/{top.map(id_text).join(", ")}"
   }
 
   "park, no limit/no sign"
 }
 
-// Returns a line for each unit and slot, with each driver's answer and each two signs that clash.
-// `drivers` gives the permits of the drivers to answer for, at a unit.
-pub fn Town.facts(self, drivers: fn(Int) -> List<Text>) -> List<Text> {
+// The drivers who get a timetable when no permit is asked about.
+fn Town.usual_drivers(self, street: Street, unit: Int) -> List<Text> {
+  here = @posted(street, unit).map(id => @signs[id])
+  var drivers: List<Text> = [""]
+  if @is_in_zone_a(street, unit) and here.any(sign => sign.excepts_a) { drivers.push("A") }
+  if here.any(sign => sign.excepts_b) { drivers.push("B") }
+  drivers
+}
+
+// Returns a line for each stretch, in order, and one for each driver's answer at each unit and
+// slot.
+fn Town.timetable_facts(self, streets: [Street], held: Str) -> List<Text> {
   painted = @signs.map(sign => @paint(sign))
-  var facts = List<Text>()
-  for unit in 0..4 {
-    for slot in 6..48 {
-      for permits in drivers(unit) {
-        facts.push("{unit} {slot} [{permits}] {@answer(@applying(painted, unit, slot, permits))}")
+  var facts = List<Text>(), stretch_count = 0
+  for street in streets {
+    for unit in 0..4 {
+      here = @posted(street, unit)
+      usual = @usual_drivers(street, unit)
+      if unit == 0
+          or here != @posted(street, unit - 1)
+          or usual != @usual_drivers(street, unit - 1) {
+        stretch_count += 1
       }
 
-      ids = @applying(painted, unit, slot, "")
-      for a in ids {
-        for b in ids {
-          if a < b and @clash(a, b) { facts.push("{unit} {slot} S{a} and S{b}") }
+      spot = "{street.title} {unit}"
+      facts.push("{spot} is in stretch {stretch_count}")
+      drivers: List<Text> = if held.is_empty() { usual } else { [held] }
+      for permits in drivers {
+        binding = here.filter(id => not @is_excused(id, street, unit, permits))
+        for slot in 6..48 {
+          facts.push(
+            "{spot} {slot} [{permits}] {@answer(binding.filter(id => painted[id].has(slot)))}"
+          )
         }
       }
     }
   }
 
-  facts.sorted()
+  facts
 }
 
-// The drivers who get a timetable when no permit is asked about.
-pub fn Town.usual_drivers(self, unit: Int) -> List<Text> {
-  here = @signs.filter(sign => has_unit(sign.ends, unit))
-  var drivers: List<Text> = [""]
-  if has_unit(@zone_a, unit) and here.any(sign => sign.excepts_a) { drivers.push("A") }
-  if here.any(sign => sign.excepts_b) { drivers.push("B") }
-  drivers
+// Returns the count of conflicts, and a line for each unit and slot of each, numbered in order.
+fn Town.conflict_facts(self, streets: [Street]) -> (Int, List<Text>) {
+  painted = @signs.map(sign => @paint(sign))
+  var facts = List<Text>(), count = 0
+  for street in streets {
+    for a in 0..@signs.size {
+      for b in a + 1..@signs.size {
+        if not @clash(a, b) { continue }
+        facts_before = facts.size
+        for unit in 0..4 {
+          if not @signs[a].place.has(street, unit) or not @signs[b].place.has(street, unit) {
+            continue
+          }
+
+          for slot in 6..48 {
+            if painted[a].has(slot) and painted[b].has(slot) {
+              facts.push(
+                "{street.title} {unit} {slot} conflict {count + 1}: {id_text(a)} and {id_text(b)}"
+              )
+            }
+          }
+        }
+
+        if facts.size > facts_before { count += 1 }
+      }
+    }
+  }
+
+  (count, facts)
+}
+
+// Returns all that the program should say, and its exit code.
+pub fn Town.facts(self, request: Request) -> List<Text> {
+  streets = Street.all.filter(street => street == (request.street else street))
+  (count, conflicts) = @conflict_facts(streets)
+  var facts = conflicts + ["{count} conflicts", "exit code {min(count, 1)}"]
+  if not request.only_conflicts {
+    held = "{if request.holds_a { "A" } else { "" }}{if request.holds_b { "B" } else { "" }}"
+    facts.append(@timetable_facts(streets, held))
+  }
+
+  facts.sorted()
 }
 
 fn number(text: Str) -> Int { text.to_int() else panic("expected a number") }
 
 fn day_number(name: Str) -> Int { (day_names.find(name) else panic("expected a day")) + 1 }
 
+// Reads a place such as "Elm, 0 to 2" into a name for each of its units.
+fn read_spots(place: Str) -> List<Text> {
+  (title, span) = place.cut_text(", ")
+  street = Street.all.first_where(street => street.title == title) else panic("expected a curb")
+  ends = street.ends.words().list()
+  words = (span else "").words().list()
+  (some(from), some(to)) =
+    (ends.find(words[0]), ends.find(words[2])) else panic("expected a unit's end")
+  List.filled_by(to - from, offset => "{title} {from + offset}")
+}
+
 // Reads the program's output back into the same lines.
-pub fn printed_facts(output: Str) -> List<Text> {
-  var facts = List<Text>(), units = (0, 0), subject = "", days = List<Int>()
+pub fn printed_facts(output: Str, exit_code: Int) -> List<Text> {
+  var facts: List<Text> = ["exit code {exit_code}"]
+  var spots = List<Text>(), subject = "", days = List<Int>(), stretch_count = 0, conflict_count = 0
   for line in output.lines() {
-    if line.cut_text("Elm, ").1 is some(rest) {
-      words = rest.split_in(ascii_set(" :"))
-      units = (number(words[0]), number(words[2]))
-      subject = rest.cut_text(": ").1 else ""
+    if line.starts_with("Elm") {
+      spots = read_spots(line)
+      stretch_count += 1
+      for spot in spots { facts.push("{spot} is in stretch {stretch_count}") }
+    } else if line.strip_prefix("CONFLICT at ") is some(rest) {
+      (place, pair) = rest.cut_text(": ")
+      spots = read_spots(place)
+      conflict_count += 1
+      subject = "conflict {conflict_count}: {pair else ""}"
+    } else if line.contains(" this week") {
+      facts.push("{line.cut(' ').0.replace("No", "0")} conflicts")
     } else if line.strip_prefix("  With permit") is some(names) {
       subject = "[{["A", "B"].filter(name => names.contains(name)).join("")}]"
     } else if line.starts_with("  Without") or line.starts_with("  Every") {
@@ -191,9 +305,9 @@ pub fn printed_facts(output: Str) -> List<Text> {
       answer = if cells.size > 1 { " {cells[1]}/{cells[2].cut_text(" (").0}" } else { "" }
       (start, end) = (number(cells[0][..2]) / 4, number(cells[0][6..8]) / 4)
       expect cells[0] == "{(start * 4).zero_pad(2)}:00-{(end * 4).zero_pad(2)}:00"
-      for unit in units.0..units.1 {
+      for spot in spots {
         for day in days {
-          for slot in start..end { facts.push("{unit} {day * 6 + slot} {subject}{answer}") }
+          for slot in start..end { facts.push("{spot} {day * 6 + slot} {subject}{answer}") }
         }
       }
     }
