@@ -1,6 +1,6 @@
 // These tests run the real main on a simulated machine, which has the example city in city/.
 import server/scenarios { CommandResult, run_command, start_command, write_file }
-import ./model { Request, Town, printed_facts }
+import ./model { Request, Town }
 
 const example = embed "../example/"
 
@@ -162,7 +162,7 @@ fn run_in(town: Town, request: Request, backward: Bool = false) -> CommandResult
 
 fn expect_model(town: Town, request: Request) {
   outcome = run_in(town, request)
-  expect printed_facts(outcome.stdout, outcome.exit_code) == town.facts(request)
+  expect town.printed_facts(outcome.stdout, outcome.exit_code) == town.facts(request)
 }
 
 test "every answer and every flag matches the model" (town: Town) with scenarios {

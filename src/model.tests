@@ -1,8 +1,10 @@
 // A slow model of the rules, which shares nothing with the program. Its city has two curbs of four
-// units, and its day has six slots of four hours. Day 0 is the Sunday before the week.
+// units, and its day has six slots of uneven lengths. Day 0 is the Sunday before the week.
 type Unit = Int where 0 <= it <= 3
 type Slot = Int where 0 <= it <= 5
 type DayOfWeek = Int where 0 <= it <= 6
+type Morning = Int where 2 <= it < 719
+type Afternoon = Int where 720 <= it < 1439
 type Rank = Int where 1 <= it <= 3
 type Feast = ordinary | spring | fall
 
@@ -28,14 +30,20 @@ table Lift    | written: Str {
   in_spring   | "spring"
 }
 
+type Days = daily | range(DayOfWeek, DayOfWeek) | two(DayOfWeek, DayOfWeek)
+
+// The slots from `first` to `last`, through midnight if need be.
+data Run { first: Slot, last: Slot, writes_24: Bool }
+
+type Runs = List<Run> where it.size <= 2  // All day, if there are none.
+data Clause { days: Days, runs: Runs }
+type Clauses = List<Clause> where 1 <= it.size <= 3
+
 data ModelSign {
   place: Place,
   rank: Rank,
   wording: Wording,
-  first_day: DayOfWeek,
-  last_day: DayOfWeek,
-  start: Slot,
-  end: Slot,  // All day, if it's the same as `start`.
+  clauses: Clauses,
   excepts_a: Bool,
   excepts_b: Bool,
   lift: Lift,
@@ -45,7 +53,13 @@ type ModelSigns = List<ModelSign> where it.size <= 12
 type Places = List<Place> where 1 <= it.size <= 3
 
 // Zone A covers some places, which may overlap, and zone B the whole city.
-pub data Town { signs: ModelSigns, zone_a: Places, feasts: [Feast; 8] }
+pub data Town {
+  signs: ModelSigns,
+  zone_a: Places,
+  feasts: [Feast; 8],
+  morning: Morning,
+  afternoon: Afternoon,
+}
 
 // What the command line asks for.
 pub data Request {
@@ -78,13 +92,53 @@ pub fn Request.options(self) -> Text {
 
 fn id_text(id: Int) -> Text { "S{id.zero_pad(2)}" }
 
-fn ModelSign.row(self, id: Int) -> Text {
-  var when = "{day_names[@first_day]}"
-  if @last_day != @first_day { when.add("-{day_names[@last_day]}") }
-  if @start != @end {
-    when.add(" {(@start * 4).zero_pad(2)}:00-{(@end * 4).zero_pad(2)}:00")
-  }
+// The times at which the slots begin and end. Three slots last a minute, so that a slip of one
+// shows.
+fn Town.times(self) -> List<Text> {
+  [0, 1, @morning, @morning + 1, @afternoon, 1439, 1440].map(minute => {
+    "{(minute / 60).zero_pad(2)}:{(minute % 60).zero_pad(2)}"
+  })
+}
 
+fn Days.text(self) -> Text {
+  match self {
+    :daily => "daily"
+    :range(first, last) if first == last => day_names[first]
+    :range(first, last) => "{day_names[first]}-{day_names[last]}"
+    :two(one, other) => "{day_names[one]} {day_names[other]}"
+  }
+}
+
+fn Days.has(self, day: Int) -> Bool {
+  match self {
+    :daily => true
+    :range(first, last) if first <= last => first <= day <= last
+    :range(first, last) => day >= first or day <= last
+    :two(one, other) => day == one or day == other
+  }
+}
+
+// A run of all six slots can't be written unless it begins at midnight, so it's moved there.
+fn Run.writable(self) -> Run {
+  if (@last + 1) % 6 == @first { Run { first: 0, last: 5, writes_24: true } } else { self }
+}
+
+fn ModelSign.when(self, times: [Text]) -> Text {
+  clauses = @clauses.map(clause => {
+    var text = clause.days.text()
+    for run in clause.runs.map(run => run.writable()) {
+      end = if run.last == 5 and not run.writes_24 { 0 } else { run.last + 1 }
+      text.add(" {times[run.first]}-{times[end]}")
+    }
+
+    text
+  })
+
+  clauses.join("; ")
+}
+
+fn ModelSign.row(self, id: Int, times: [Text]) -> Text {
+  when = @when(times)
   permits = "{if @excepts_a { "A" } else { "" }};{if @excepts_b { "B" } else { "" }}"
   "{id_text(id)},{@place.cells()},k{@rank},{@wording.written},{when},{permits},{@lift.written}"
 }
@@ -97,7 +151,7 @@ pub fn Town.files(self, backward: Bool) -> List<(Text, Text)> {
   }
 
   var signs: List<Text> = ["id,curb,from,to,kind,rule,when,except_permits,except_holidays"]
-  for id, sign in @signs { signs.push(sign.row(id)) }
+  for id, sign in @signs { signs.push(sign.row(id, @times())) }
   var zones: List<Text> = ["zone,curb,from,to", "B,*,,"]
   for place in @zone_a { zones.push("A,{place.cells()}") }
   var sheets: List<(Text, List<Text>)> = [
@@ -116,18 +170,23 @@ pub fn Town.files(self, backward: Bool) -> List<(Text, Text)> {
 
 // Paints the slots in which a sign applies, by walking on from each day that it starts on.
 fn Town.paint(self, sign: ModelSign) -> Set<Int> {
-  var weekdays: List<Int> = [sign.first_day], painted = Set<Int>()
-  while not weekdays.has(sign.last_day) { weekdays.push((sign.first_day + weekdays.size) % 7) }
+  var painted = Set<Int>()
   for day, feast in @feasts {
-    if not weekdays.has((day + 6) % 7) { continue }
     if sign.lift == :on_holidays and feast != :ordinary { continue }
     if sign.lift == :in_spring and feast == :spring { continue }
-    (start, end) = if sign.start == sign.end { (0, 0) } else { (sign.start, sign.end) }
-    var slot = day * 6 + start
-    loop {
-      painted.add(slot)
-      slot += 1
-      if slot % 6 == end { break }
+    for clause in sign.clauses.filter(clause => clause.days.has((day + 6) % 7)) {
+      if clause.runs.is_empty() {
+        for slot in 0..6 { painted.add(day * 6 + slot) }
+      }
+
+      for run in clause.runs.map(run => run.writable()) {
+        var slot = day * 6 + run.first
+        painted.add(slot)
+        while slot % 6 != run.last {
+          slot += 1
+          painted.add(slot)
+        }
+      }
     }
   }
 
@@ -256,8 +315,6 @@ pub fn Town.facts(self, request: Request) -> List<Text> {
   facts.sorted()
 }
 
-fn number(text: Str) -> Int { text.to_int() else panic("expected a number") }
-
 fn day_number(name: Str) -> Int { (day_names.find(name) else panic("expected a day")) + 1 }
 
 // Reads a place such as "Elm, 0 to 2" into a name for each of its units.
@@ -272,7 +329,8 @@ fn read_spots(place: Str) -> List<Text> {
 }
 
 // Reads the program's output back into the same lines.
-pub fn printed_facts(output: Str, exit_code: Int) -> List<Text> {
+pub fn Town.printed_facts(self, output: Str, exit_code: Int) -> List<Text> {
+  times = @times()
   var facts: List<Text> = ["exit code {exit_code}"]
   var spots = List<Text>(), subject = "", days = List<Int>(), stretch_count = 0, conflict_count = 0
   for line in output.lines() {
@@ -303,8 +361,9 @@ pub fn printed_facts(output: Str, exit_code: Int) -> List<Text> {
       }
 
       answer = if cells.size > 1 { " {cells[1]}/{cells[2].cut_text(" (").0}" } else { "" }
-      (start, end) = (number(cells[0][..2]) / 4, number(cells[0][6..8]) / 4)
-      expect cells[0] == "{(start * 4).zero_pad(2)}:00-{(end * 4).zero_pad(2)}:00"
+      (some(start), some(end)) = (times.find(cells[0][..5]), times.find(cells[0][6..]))
+        else panic("expected the ends of slots")
+      expect start < end
       for spot in spots {
         for day in days {
           for slot in start..end { facts.push("{spot} {day * 6 + slot} {subject}{answer}") }
