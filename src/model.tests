@@ -24,10 +24,11 @@ table Wording | written: Str | printed: Str {
   free        | "park"       | "park, no limit"
 }
 
-table Lift    | written: Str {
-  on_no_day   | ""
-  on_holidays | "all"
-  in_spring   | "spring"
+table Lift    | written: Str   | printed: Str {
+  on_no_day   | ""             | ""
+  on_holidays | "all"          | "holidays"
+  in_spring   | "spring"       | "spring"
+  on_both     | "spring; fall" | "spring, fall"
 }
 
 type Days = daily | range(DayOfWeek, DayOfWeek) | two(DayOfWeek, DayOfWeek)
@@ -145,7 +146,7 @@ fn ModelSign.row(self, id: Int, times: [Text]) -> Text {
 
 // Returns each file's name and text, with the rows in order or backward.
 pub fn Town.files(self, backward: Bool) -> List<(Text, Text)> {
-  var holidays: List<Text> = ["date,holiday", "2026-04-01,spring"]
+  var holidays: List<Text> = ["date,holiday", "2026-04-01,spring", "2028-01-12,fall"]
   for day, feast in @feasts {
     if feast != :ordinary { holidays.push("2027-01-{10 + day},{feast.name}") }
   }
@@ -172,7 +173,7 @@ pub fn Town.files(self, backward: Bool) -> List<(Text, Text)> {
 fn Town.paint(self, sign: ModelSign) -> Set<Int> {
   var painted = Set<Int>()
   for day, feast in @feasts {
-    if sign.lift == :on_holidays and feast != :ordinary { continue }
+    if sign.lift is :on_holidays | :on_both and feast != :ordinary { continue }
     if sign.lift == :in_spring and feast == :spring { continue }
     for clause in sign.clauses.filter(clause => clause.days.has((day + 6) % 7)) {
       if clause.runs.is_empty() {
@@ -215,19 +216,52 @@ fn Town.clash(self, a: Int, b: Int) -> Bool {
   @signs[a].rank == @signs[b].rank and @signs[a].wording != @signs[b].wording
 }
 
-fn Town.answer(self, ids: [Int]) -> Text {
+// Returns the verdict, and the signs that say so.
+fn Town.answer(self, ids: [Int]) -> (Text, List<Int>) {
   clashing = ids.filter(a => ids.any(b => @clash(a, b)))
   for rank in 1..=3 {
     top = ids.filter(id => @signs[id].rank == rank)
     if top.is_empty() { continue }
     if clashing.size > 0 and top.any(id => @signs[id].wording != :ban) {
-      return "CONFLICT: do not park/{clashing.map(id_text).join(", ")}"
+      return ("CONFLICT: do not park", clashing)
     }
 
-    return "{@signs[top[0]].wording.printed}/{top.map(id_text).join(", ")}"
+    return (@signs[top[0]].wording.printed, top)
   }
 
-  "park, no limit/no sign"
+  ("park, no limit", [])
+}
+
+// Words the answer for a slot in which the hours of these signs are running.
+fn Town.answer_text(self, running: [Int], excused: [Int], on_holiday: [Int]) -> Text {
+  (verdict, named) = @answer(running.filter(id => not excused.has(id) and not on_holiday.has(id)))
+  var notes = List<Text>()
+  for id in running {
+    if named.any(other => @signs[other].rank < @signs[id].rank) { continue }
+    if excused.has(id) {
+      notes.push("permit lifts {id_text(id)}")
+    } else if on_holiday.has(id) {
+      notes.push("holiday lifts {id_text(id)}")
+    }
+  }
+
+  reason: Text = if named.is_empty() { "no sign" } else { named.map(id_text).join(", ") }
+  if notes.is_empty() { "{verdict}/{reason}" } else { "{verdict}/{reason} ({notes.join(", ")})" }
+}
+
+// The line that describes a sign, above a timetable or a conflict.
+fn Town.description(self, id: Int, is_outside_zone_a: Bool) -> Text {
+  sign = @signs[id]
+  var exceptions = List<Text>()
+  if sign.excepts_a {
+    exceptions.push(if is_outside_zone_a { "permit A (not valid here)" } else { "permit A" })
+  }
+
+  if sign.excepts_b { exceptions.push("permit B") }
+  if sign.lift != :on_no_day { exceptions.push(sign.lift.printed) }
+  text =
+    "{id_text(id)} (k{sign.rank}, rank {sign.rank}): {sign.wording.printed}, {sign.when(@times())}"
+  if exceptions.is_empty() { text } else { "{text}, except {exceptions.join(", ")}" }
 }
 
 // The drivers who get a timetable when no permit is asked about.
@@ -243,6 +277,7 @@ fn Town.usual_drivers(self, street: Street, unit: Int) -> List<Text> {
 // slot.
 fn Town.timetable_facts(self, streets: [Street], held: Str) -> List<Text> {
   painted = @signs.map(sign => @paint(sign))
+  scheduled = @signs.map(sign => @paint(ModelSign { ..sign, lift: :on_no_day }))
   var facts = List<Text>(), stretch_count = 0
   for street in streets {
     for unit in 0..4 {
@@ -256,13 +291,17 @@ fn Town.timetable_facts(self, streets: [Street], held: Str) -> List<Text> {
 
       spot = "{street.title} {unit}"
       facts.push("{spot} is in stretch {stretch_count}")
+      for id in here {
+        facts.push("{spot} has {@description(id, not @is_in_zone_a(street, unit))}")
+      }
+
       drivers: List<Text> = if held.is_empty() { usual } else { [held] }
       for permits in drivers {
-        binding = here.filter(id => not @is_excused(id, street, unit, permits))
+        excused = here.filter(id => @is_excused(id, street, unit, permits))
         for slot in 6..48 {
-          facts.push(
-            "{spot} {slot} [{permits}] {@answer(binding.filter(id => painted[id].has(slot)))}"
-          )
+          running = here.filter(id => scheduled[id].has(slot))
+          on_holiday = running.filter(id => not painted[id].has(slot))
+          facts.push("{spot} {slot} [{permits}] {@answer_text(running, excused, on_holiday)}")
         }
       }
     }
@@ -294,7 +333,9 @@ fn Town.conflict_facts(self, streets: [Street]) -> (Int, List<Text>) {
           }
         }
 
-        if facts.size > facts_before { count += 1 }
+        if facts.size == facts_before { continue }
+        count += 1
+        for id in [a, b] { facts.push("conflict {count} has {@description(id, false)}") }
       }
     }
   }
@@ -307,6 +348,18 @@ pub fn Town.facts(self, request: Request) -> List<Text> {
   streets = Street.all.filter(street => street == (request.street else street))
   (count, conflicts) = @conflict_facts(streets)
   var facts = conflicts + ["{count} conflicts", "exit code {min(count, 1)}"]
+  facts.push("Week of Mon 2027-01-11 to Sun 2027-01-17")
+  for day, feast in @feasts {
+    if feast == :ordinary { continue }
+    date: Text = if day == 0 {
+      "the Sunday before"
+    } else {
+      "{day_names[day - 1]} 2027-01-{10 + day}"
+    }
+
+    facts.push("Holiday on {date}: {feast.name}")
+  }
+
   if not request.only_conflicts {
     held = "{if request.holds_a { "A" } else { "" }}{if request.holds_b { "B" } else { "" }}"
     facts.append(@timetable_facts(streets, held))
@@ -345,6 +398,12 @@ pub fn Town.printed_facts(self, output: Str, exit_code: Int) -> List<Text> {
       subject = "conflict {conflict_count}: {pair else ""}"
     } else if line.contains(" this week") {
       facts.push("{line.cut(' ').0.replace("No", "0")} conflicts")
+    } else if line.starts_with("Week of") or line.starts_with("Holiday on") {
+      facts.push(line)
+    } else if line.starts_with("  S") and conflict_count > 0 {
+      facts.push("conflict {conflict_count} has {line.trim()}")
+    } else if line.starts_with("  S") {
+      for spot in spots { facts.push("{spot} has {line.trim()}") }
     } else if line.strip_prefix("  With permit") is some(names) {
       subject = "[{["A", "B"].filter(name => names.contains(name)).join("")}]"
     } else if line.starts_with("  Without") or line.starts_with("  Every") {
@@ -360,7 +419,7 @@ pub fn Town.printed_facts(self, output: Str, exit_code: Int) -> List<Text> {
         }
       }
 
-      answer = if cells.size > 1 { " {cells[1]}/{cells[2].cut_text(" (").0}" } else { "" }
+      answer = if cells.size > 1 { " {cells[1]}/{cells[2]}" } else { "" }
       (some(start), some(end)) = (times.find(cells[0][..5]), times.find(cells[0][6..]))
         else panic("expected the ends of slots")
       expect start < end
@@ -369,6 +428,8 @@ pub fn Town.printed_facts(self, output: Str, exit_code: Int) -> List<Text> {
           for slot in start..end { facts.push("{spot} {day * 6 + slot} {subject}{answer}") }
         }
       }
+    } else {
+      expect line == "" or line == "  They disagree:"
     }
   }
 
