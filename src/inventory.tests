@@ -29,6 +29,12 @@ test "curbs and signs are sorted, and each sign has its kind's rank" {
   expect city.curbs[1].zones.map(zone => (zone.name, zone.span.to)) == [("disabled", 50)]
 }
 
+test "ids are compared character by character, and all may be in any case" {
+  city = load(Files { ..sample(), signs: sample().signs + "S10,Elm,0,9,limit,park,daily,,ALL" })
+  expect city.curbs[0].signs.map(sign => sign.id) == ["S1", "S10", "S2"]
+  expect city.curbs[0].signs[1].except_holidays == :every_holiday
+}
+
 test "a sign with a mistake is refused" {
   (row, message) = each(
     ("S1,Elm,0,9,limit,park,daily,,", `sign "S1" is listed twice`),
@@ -39,6 +45,13 @@ test "a sign with a mistake is refused" {
       "X,Elm,-1,9,limit,park,daily,,",
       `from has to be a distance, such as 40 or 12.25, and not "-1"`,
     ),
+    ("X,Oak,0,51,limit,park,daily,,", "to is past the end of the curb, at 50"),
+    (
+      "X,Elm,0,9.005,limit,park,daily,,",
+      `to has to be a distance, such as 40 or 12.25, and not "9.005"`,
+    ),
+    ("X,Elm,0,9,limit,no,daily,,", `"no" isn't a rule: write no parking, park, or park 2h`),
+    ("X,Elm,0,9,limit,park,Tue, Thu,,", "a row has a different number of cells than the header"),
     ("X,Elm,0,9,meter,park,daily,,", `kind "meter" isn't in precedence.csv`),
     ("X,Elm,0,9,limit,park,,,", "when is blank"),
     ("X,Elm,0,9,limit,park,daily,B,", `zone "B" isn't in zones.csv`),
@@ -69,6 +82,19 @@ test "a zone lies on declared curbs" {
       zones.csv:5: a zone on every curb has no from or to
       zones.csv:6: a zone's name can't have a semicolon
       """
+}
+
+test "a zone stays within its curb, and a citywide one has neither end" {
+  expect mistakes(Files { ..sample(), zones: sample().zones + "B,Oak,0,51\nB,*,5,\nB,*,,5" }) == """
+    zones.csv:4: to is past the end of the curb, at 50
+    zones.csv:5: a zone on every curb has no from or to
+    zones.csv:6: a zone on every curb has no from or to
+    """
+}
+
+test "only the first bad file is reported" {
+  files = Files { ..sample(), precedence: "", zones: "", holidays: "", signs: "" }
+  expect mistakes(files) == "precedence.csv:1: the header lacks kind, rank"
 }
 
 test "a holiday has a real date and its own name" {

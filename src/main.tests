@@ -88,6 +88,43 @@ test "a driver may hold several permits, and each counts only in its zone" with 
   })
 }
 
+test "each timetable says whose it is, and a third permit counts too" with scenarios {
+  with_city(() => {
+    write_file("city/zones.csv", "zone,curb,from,to\nC,*,,\nB,*,,\nA,*,,\n")
+    write_signs(["E1,Elm St north,0,120,fire access,no parking,daily,C;B,"])
+    elm = "city --week 2027-01-06 --curb 'Elm St north'"
+    expect run_command(elm).stdout.lines()[4..10] == [
+      "  Without permit B or C:",
+      "    Mon-Sun  00:00-24:00  no parking  E1",
+      "  With permit B alone:",
+      "    Mon-Sun  00:00-24:00  park, no limit  no sign (permit lifts E1)",
+      "  With permit C alone:",
+      "    Mon-Sun  00:00-24:00  park, no limit  no sign (permit lifts E1)",
+    ]
+
+    write_signs(["E1,Elm St north,0,120,fire access,no parking,daily,C,"])
+    expect run_command("{elm} --permit A --permit B --permit C").stdout.lines()[4..6] == [
+      "  With permit A and B and C:",
+      "    Mon-Sun  00:00-24:00  park, no limit  no sign (permit lifts E1)",
+    ]
+  })
+}
+
+test "two holidays on one date both count, in whichever order they're listed" with scenarios {
+  with_city(() => {
+    rows = each("2027-01-06,Epiphany\n2027-01-06,Fair", "2027-01-06,Fair\n2027-01-06,Epiphany")
+    write_file("city/holidays.csv", "date,holiday\n{rows}\n")
+    write_signs([
+      "E1,Elm St north,0,120,fire access,no parking,Wed,,Epiphany",
+      "E2,Elm St north,0,120,fire access,no parking,Wed,,Fair",
+    ])
+    printed = run_command("city --week 2027-01-06").stdout
+    expect printed.lines()[1..3]
+      == ["Holiday on Wed 2027-01-06: Epiphany", "Holiday on Wed 2027-01-06: Fair"]
+    expect printed.contains("park, no limit  no sign (holiday lifts E1, holiday lifts E2)\n")
+  })
+}
+
 test "a holiday on the Sunday before the week lifts Monday's small hours" with scenarios {
   with_city(() => {
     printed = run_command("city --week 2027-07-05").stdout

@@ -23,6 +23,19 @@ expect parse_when("daily") == parse_when("Mon-Sun 00:00-24:00")
 expect parse_when("Tue, Thu 07:00-09:00 16:00-18:00; Sat")
   == [hours(2, 7, 9), hours(2, 16, 18), hours(4, 7, 9), hours(4, 16, 18), hours(6, 0, 24)]
 
+expect parse_when("DAILY") == parse_when("daily")
+
+test "every minute of the day is read and written exactly" {
+  for minute in 1..1440 {
+    clock = "{(minute / 60).zero_pad(2)}:{(minute % 60).zero_pad(2)}"
+    expect parse_when("Wed 00:00-{clock} {clock}-00:00") == [
+      Window { weekday: 3, start: 0, end: minute },
+      Window { weekday: 3, start: minute, end: 1440 },
+    ]
+    expect hours_text(minute, minute) == "{clock}-{clock}"
+  }
+}
+
 test "days that are missing or unclear are refused" {
   text = each("", "08:00-09:00", "Mon;", "Mon-Mon", "Mon-", "Mo", "Mon 08:00-09:00 Tue")
   expect parse_when(text) fails Mistake { .. }

@@ -17,6 +17,12 @@ test "a missing column is refused, and isn't taken as blank" {
   expect read("") fails InvalidFile { .. }
 }
 
+test "a column that's given twice is refused, so that neither is ignored" {
+  expect read("id,tags, Tags\n1,a,b\n") fails InvalidFile {
+    messages: ["f.csv:1: two columns have the same name"],
+  }
+}
+
 test "every row's mistake is reported, up to one that breaks the CSV" {
   _ = read("id,tags\n,a\n1,b\n\"2\n\u{1b}\",c\n3,\"d\n") catch e {
     expect e.messages == [
