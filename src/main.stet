@@ -6,6 +6,7 @@ import cli
 import io
 import system
 import time
+import unicode
 import ./calendar
 import ./conflicts
 import ./inventory
@@ -47,13 +48,15 @@ fn run(options: Options) -> u8 {
   var city = read_city(options.folder.path())
   week = calendar.week_of(options.week, city.holidays)
     else fail Failure.bad_input(["--week: that week isn't all within the years 0 to 9999"])
-  for permit in options.permit {
+  permits: List<Text> = options.permit.map(permit => "{unicode.trim(permit)}")
+  for permit in permits {
     if not city.permits.has(permit) {
       fail Failure.bad_input(["--permit: zone \"{permit}\" isn't in zones.csv"])
     }
   }
 
-  if options.curb is some(name) {
+  if options.curb is some(given) {
+    name = unicode.trim(given)
     city.curbs.retain(curb => curb.name == name)
     if city.curbs.is_empty() {
       fail Failure.bad_input(["--curb: \"{name}\" isn't in curbs.csv"])
@@ -67,7 +70,7 @@ fn run(options: Options) -> u8 {
     if not options.conflicts {
       for curb in city.curbs {
         for stretch in curb.stretches() {
-          add(report.stretch_text(curb.name, stretch, week, options.permit))
+          add(report.stretch_text(curb.name, stretch, week, permits))
         }
       }
     }

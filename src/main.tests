@@ -165,6 +165,13 @@ test "a conflict is still flagged for a driver whose permit avoids it" with scen
   })
 }
 
+test "spaces around a name are ignored in an option, as they are in a file" with scenarios {
+  with_city(() => {
+    expect run_command("city --week 2027-01-06 --curb ' Elm St north ' --permit 'A '")
+      == run_command("city --week 2027-01-06 --curb 'Elm St north' --permit A")
+  })
+}
+
 test "a wrong option or file is refused before anything is printed" with scenarios {
   with_city(() => {
     expect run_command("city").exit_code == 2
