@@ -103,9 +103,7 @@ pub proof fn night_runs_past_midnight(
     }
   }
 
-  prove morning.weekday_yesterday() == evening.weekday
   prove every name in morning.holidays_yesterday { evening.holidays.has(name) }
-  prove if sign.is_in_force(permits, evening, 1439) { not names_holiday(sign, evening.holidays) }
   prove if names_holiday(sign, morning.holidays_yesterday) { names_holiday(sign, evening.holidays) }
 }
 

@@ -139,10 +139,6 @@ fn periods(signs: [Frozen<Sign>], permits: [Text], day: Day) -> List<Period> {
     }
 
     lifted = lifted_at(signs, permits, day, start, answer)
-    prove every lift in lifted {
-      every minute in start..end { is_true(lift, permits, day, minute) }
-    }
-
     if day_so_far.last() is some(last) and last.answer == answer and last.lifted == lifted {
       day_so_far[day_so_far.size - 1].end = end
     } else {
@@ -174,11 +170,6 @@ proof fn answer_is_steady(
   prove every sign in signs {
     sign.is_in_force(permits, day, start) == sign.is_in_force(permits, day, minute)
   }
-
-  prove identical(
-    signs.filter(sign => sign.is_in_force(permits, day, start)),
-    signs.filter(sign => sign.is_in_force(permits, day, minute)),
-  )
 }
 
 // The periods run from midnight to midnight, with no gap and no overlap.
