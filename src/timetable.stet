@@ -90,6 +90,10 @@ pub fn periods_for(posting: Posting, held: [Text], day: Day) -> List<Period> {
     }
   }
 
+  claim every period in result {
+    has_true_lifts(period, posting.signs, held.filter(permit => posting.zones.has(permit)), day)
+  }
+
   permits = held.filter(permit => posting.zones.has(permit))
   prove every sign in posting.signs {
     names_permit(sign, permits) == is_excused(sign, posting.zones, held)
