@@ -16,9 +16,9 @@
 2. The order in which the signs were listed makes no difference.
 3. The answer comes from the highest-ranking signs in force, and names them.
 4. An overnight ban goes on past midnight, including from Sunday into Monday.
-5. A permit or a holiday lifts only the signs that say it does.
+5. A permit or a holiday lifts only the signs that say it does, and a permit only inside its zone.
 6. When signs of equal rank disagree, the place, hours and signs are flagged, and that time is never
-   shown as legal parking.
+   shown as legal parking. Nothing else is flagged.
 7. The stretches of a curb cover all of it, and the rules never change within one.
 
 ## Other rules
@@ -33,8 +33,12 @@
   cut only under a sign that excepts that zone.
 - A sign may except a permit outside that permit's zone. The permit lifts nothing there, and the
   stretch says "not valid here".
-- Names have to match exactly, apart from spaces around them. One that isn't declared, or a curb,
-  kind or sign that's listed twice, is refused. Headers, days, rules and `all` may be in any case.
+- A row notes each sign that's lifted during its hours, unless a sign that the row names outranks
+  it. If both a permit and a holiday lift it, the note says "permit".
+- Names have to match exactly, apart from spaces around them, in the files and in the options. One
+  that isn't declared, or a curb, kind, sign or column that's listed twice, is refused. Headers,
+  days, rules and `all` may be in any case.
+- If `--curb` or `--week` is given twice, the last one counts.
 - Hours that end when they start, and a range of days such as Mon-Mon, are refused as unclear.
 - If a file has mistakes, nothing is printed but the first mistake in each of its rows. Files are
   checked in the order curbs, precedence, zones, holidays, signs, stopping at the first bad one.

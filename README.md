@@ -62,18 +62,41 @@ even if it has no rows. Columns may be in any order, and other columns are ignor
    ban, and the two are still flagged.
 
 ## What's proved, and what's only tested
-Proved, for all signs, once the files have been read:
+The proofs begin once the files have been read, and stop before anything is put into words. They
+hold for any signs, zones, holidays and permits, in every run that finishes.
+[src/guarantees.stet](src/guarantees.stet) joins them into rules about one driver, place and minute.
 - A curb's stretches cover it with no gap or overlap. Each has exactly the signs that govern it and
   the zones whose permits count there, and differs from the next.
+- The week is the Monday to Sunday that has the date, and each day has exactly its own holidays and
+  those of the day before. Any date in the years 1 to 9998 is accepted.
 - A day's periods cover it with no gap or overlap, and each one's answer holds for its every minute.
-- A sign is in force throughout its hours, past midnight and the end of the week, unless a permit or
-  a holiday that it names lifts it.
-- An answer is what the highest-ranking signs in force say, and names them. While signs of equal
-  rank disagree it's never legal parking. A minute's answer doesn't depend on the signs' order.
-- Any two signs of equal rank that disagree are found, with the place and every minute they share.
+- A sign is in force in its hours and no others, unless a permit or a holiday that it names lifts
+  it. A permit does so only inside its zone. Overnight hours that are in force at 23:59 run to their
+  end on the next date, even if that's a holiday or a Monday.
+- At every point and minute, the answer and the signs that it names follow from exactly the signs in
+  force there, as "How a minute is settled" says. The order of the signs and zones can't change it.
+- Nobody is told that they may park under a ban, or outstay a limit, unless a sign in force outranks
+  it. Nobody is given a ban or a limit that no sign in force states.
+- Any two signs of equal rank that disagree are flagged, with just the place and the minutes that
+  they share, and nothing else is.
+- If any driver is shown a conflict, each sign in it is flagged there and then. Flagged time is never
+  shown as legal parking, except to a driver whose permit lifts one of the two signs.
+- A sign that's noted as lifted is within its hours and out of force for that whole period. It names
+  a permit of the driver's that counts there, or a holiday on that day or the one before, as the
+  note says.
 
-Only tested: reading the files and options, picking the week's seven days, matching `--permit` to a
-stretch's zones, the notes on lifted signs, that nothing else is flagged, and the printing. For
-generated towns, the printed answers and flags are compared with an independent model's, and the
-output has to be the same when the rows are reversed. A city of 100,000 signs takes a few seconds.
-Indexes and arithmetic that aren't proved safe are checked at run time.
+Only tested:
+- Reading the files and the options, which includes turning `when` into hours, giving each sign and
+  zone to its curb, and refusing mistakes.
+- The code that chooses the curbs and the drivers, passes them to the proved functions, prints the
+  results in order, and sets the exit code.
+- That no note on a lifted sign is missing or superfluous, and that no pair is flagged twice.
+
+For generated towns and options, what's printed is read back and compared with an independent model,
+and has to be the same when the rows are reversed. A town has two curbs, two zones and up to 12
+signs, each with up to three clauses, and hours that can differ by a minute. The model's week is
+always the same one, so other weeks, the layout and the error messages are tested by examples. A
+city of 100,000 signs takes a few seconds.
+
+Indexes and arithmetic that aren't proved safe are checked at run time, as is the rule that a span
+or a run of hours begins before it ends.
