@@ -77,8 +77,8 @@ hold for any signs, zones, holidays and permits, in every run that finishes.
   force there, as "How a minute is settled" says. The order of the signs and zones can't change it.
 - Nobody is told that they may park under a ban, or outstay a limit, unless a sign in force outranks
   it. Nobody is given a ban or a limit that no sign in force states.
-- Any two signs of equal rank that disagree are flagged, with just the place and the minutes that
-  they share, and nothing else is.
+- Any two signs of equal rank that disagree in that week are flagged, with just the place and the
+  minutes in which both bind a driver with no permit. Nothing else is flagged.
 - If any driver is shown a conflict, each sign in it is flagged there and then. Flagged time is never
   shown as legal parking, except to a driver whose permit lifts one of the two signs.
 - A sign that's noted as lifted is within its hours and out of force for that whole period. It names
