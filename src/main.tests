@@ -172,6 +172,16 @@ test "spaces around a name are ignored in an option, as they are in a file" with
   })
 }
 
+test "a second curb or week is refused, so that the first one's conflicts can't be dropped"
+    with scenarios {
+  with_city(() => {
+    expect run_command("city --week 2027-01-06 --curb 'Market St east' --curb 'Elm St north'")
+      == refusal("--curb was given twice (see --help)")
+    expect run_command("city --week 2027-01-06 --week 2027-01-20")
+      == refusal("--week was given twice (see --help)")
+  })
+}
+
 test "a wrong option or file is refused before anything is printed" with scenarios {
   with_city(() => {
     expect run_command("city").exit_code == 2
