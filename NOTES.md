@@ -38,7 +38,7 @@
 - Names have to match exactly, apart from spaces around them, in the files and in the options. One
   that isn't declared, or a curb, kind, sign or column that's listed twice, is refused. Headers,
   days, rules and `all` may be in any case.
-- If `--curb` or `--week` is given twice, the last one counts.
+- Giving `--curb` or `--week` twice is refused.
 - Hours that end when they start, and a range of days such as Mon-Mon, are refused as unclear.
 - If a file has mistakes, nothing is printed but the first mistake in each of its rows. Files are
   checked in the order curbs, precedence, zones, holidays, signs, stopping at the first bad one.

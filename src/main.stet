@@ -95,7 +95,7 @@ fn report_errors(exit_code: u8, messages: [Text]) -> u8 {
 }
 
 fn main() -> u8 {
-  options = cli.read<Options>("curbs") catch e { return cli.report(e) }
+  options = cli.read<Options>("curbs", reject_repeats: true) catch e { return cli.report(e) }
   run(options) catch failure {
     match failure {
       :bad_input(messages) => report_errors(2, messages)
