@@ -58,3 +58,88 @@ test "every row's mistake is reported, up to one that breaks the CSV" {
 
   expect false
 }
+
+type Width = Int where 1 <= it <= 6
+
+table Filler | cell: Str {
+  nothing    | ""
+  spaces     | "  "
+  hard_space | "\u{a0}"
+}
+
+table Heading | title: Str | cell: Str {
+  id          | "id"       | "7"
+  padded_id   | " ID "     | "7"
+  tags        | "Tags"     | "a;b"
+  note        | "note"     | "x"
+  padded_note | " Note"    | "y"
+  unnamed     | ""         | "z"
+}
+
+type Headings = List<Heading> where 1 <= it.size <= 5
+data Blank { filler: Filler, width: Width }
+type Line = blank(Blank) | good | without_id | resized(Width)
+
+fn Blank.text(self) -> Text { List.filled(@width, @filler.cell).join(",") }
+
+fn Heading.is_id(self) -> Bool { self is :id | :padded_id }
+
+// Returns the rows that were read, or else the mistakes.
+fn outcome(lines: [Text]) -> List<Text> {
+  read(lines.join("\n")) catch e { e.messages }
+}
+
+test "a header is accepted just when it has each column that's read once" (
+  above: List<Blank>,
+  others: Headings,
+) {
+  header = others + [Heading.note]
+  lines = above.map(blank => blank.text()) + [header.map(heading => heading.title).join(",")]
+  counts = [
+    ("id", header.count(heading => heading.is_id())),
+    ("tags", header.count(heading => heading == :tags)),
+  ]
+  missing = counts.filter(((_, count)) => count == 0).map(((name, _)) => name)
+  expected: List<Text> = if not missing.is_empty() {
+    ["f.csv:{lines.size}: the header lacks {missing.join(", ")}"]
+  } else if counts.any(((_, count)) => count > 1) {
+    ["f.csv:{lines.size}: two columns have the same name"]
+  } else {
+    []
+  }
+
+  expect outcome(lines) == expected
+}
+
+test "every row is read, reported at its own line, or blank" (
+  above: List<Blank>,
+  before: Headings,
+  after: Headings,
+  body: List<Line>,
+) {
+  header = before.filter(heading => not heading.is_id() and heading != :tags)
+    + [Heading.tags, :id]
+    + after.filter(heading => not heading.is_id() and heading != :tags)
+  var lines = above.map(blank => blank.text()), rows = List<Text>(), mistakes = List<Text>()
+  lines.push(header.map(heading => heading.title).join(","))
+  for line in body {
+    place = "f.csv:{lines.size + 1}"
+    match line {
+      :blank(blank) => lines.push(blank.text())
+      :good => {
+        lines.push(header.map(heading => heading.cell).join(","))
+        rows.push("7=a+b")
+      }
+      :without_id => {
+        lines.push(header.map(heading => if heading.is_id() { "" } else { heading.cell }).join(","))
+        mistakes.push("{place}: id is blank")
+      }
+      :resized(width) => {
+        lines.push(List.filled(if width < header.size { width } else { width + 1 }, "7").join(","))
+        mistakes.push("{place}: a row has a different number of cells than the header")
+      }
+    }
+  }
+
+  expect outcome(lines) == if mistakes.is_empty() { rows } else { mistakes }
+}
