@@ -36,10 +36,12 @@
 - A row notes each sign that's lifted during its hours, unless a sign that the row names outranks
   it. If both a permit and a holiday lift it, the note says "permit".
 - Names have to match exactly, apart from spaces around them, in the files and in the options. One
-  that isn't declared, or a curb, kind, sign or column that's listed twice, is refused. Headers,
-  days, rules and `all` may be in any case.
+  that isn't declared, or a curb, kind, sign or needed column that's listed twice, is refused.
+  Headers, days, rules and `all` may be in any case.
+- Blank rows are skipped. Any other row needs as many cells as the header.
 - Giving `--curb` or `--week` twice is refused.
 - Hours that end when they start, and a range of days such as Mon-Mon, are refused as unclear.
 - If a file has mistakes, nothing is printed but the first mistake in each of its rows. Files are
-  checked in the order curbs, precedence, zones, holidays, signs, stopping at the first bad one.
+  checked in the order curbs, precedence, zones, holidays, signs, stopping at the first bad one. A
+  misplaced quote ends a file's checking there, since the rows after it can't be told apart.
 - Curbs are printed in order of name, and signs in order of id, compared character by character.

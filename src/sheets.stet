@@ -13,16 +13,11 @@ pub type Row { cells: Map<Text, Text> }
 pub fn each_row(file: Str, text: Str, columns: [Str], accept: fn(Row) fails Mistake) {
   var messages = List<Text>()
   {
-    var reader = csv.named_reader(text, ',')
-    reader.rename_columns(name => unicode.trim(name).lower_ascii())
-    missing = columns.filter(column => not reader.names.has(column))
-    if not missing.is_empty() {
-      fail InvalidFile { messages: ["{file}:1: the header lacks {missing.join(", ")}"] }
-    }
-
-    while reader.next() {
-      if reader.row.all(cell => cell.is_blank()) { continue }
-      accept(read_row(reader, columns)) catch Mistake(mistake) {
+    // A named_reader would stop at a row of the wrong length, even a blank one.
+    var reader = csv.reader(text, ',')
+    header = read_header(file, edit reader, columns)
+    while next_filled_row(edit reader) {
+      accept(read_row(reader.row, header)) catch Mistake(mistake) {
         messages.push("{file}:{reader.line}: {mistake.message}")
       }
     }
@@ -33,10 +28,48 @@ pub fn each_row(file: Str, text: Str, columns: [Str], accept: fn(Row) fails Mist
   if not messages.is_empty() { fail InvalidFile { messages } }
 }
 
-fn read_row(reader: csv.Reader, columns: [Str]) -> Row {
-  var cells = Map<Text, Text>()
+fn next_filled_row(edit reader: csv.Reader) -> Bool {
+  while reader.next() {
+    if reader.row.any(cell => not unicode.trim(cell).is_empty()) { return true }
+  }
+
+  false
+}
+
+// `positions` has only the columns that are read.
+type Header { width: Int, positions: Map<Text, Int> }
+
+fn read_header(file: Str, edit reader: csv.Reader, columns: [Str]) -> Header {
+  var names = List<Text>(), line = 1
+  if next_filled_row(edit reader) {
+    names = reader.row.map(name => unicode.trim(name).lower_ascii())
+    line = reader.line
+  }
+
+  var positions = Map<Text, Int>(), missing = List<Text>()
   for column in columns {
-    cell = unicode.trim(reader.get(column) else panic("the header was checked"))
+    if names.find(column) is some(at) { positions[column] = at } else { missing.push(column) }
+  }
+
+  if not missing.is_empty() {
+    fail InvalidFile { messages: ["{file}:{line}: the header lacks {missing.join(", ")}"] }
+  }
+
+  if names.count(name => positions.has(name)) > positions.size {
+    fail InvalidFile { messages: ["{file}:{line}: two columns have the same name"] }
+  }
+
+  Header { width: names.size, positions }
+}
+
+fn read_row(row: [Text], header: Header) -> Row {
+  if row.size != header.width {
+    fail Mistake { message: "a row has a different number of cells than the header" }
+  }
+
+  var cells = Map<Text, Text>()
+  for column, at in header.positions {
+    cell = unicode.trim(row[at])
 
     // Cells are printed, so one mustn't be able to forge a line or to control the terminal.
     if cell.chars.any(c => c.is_unsafe_to_print()) {
