@@ -35,6 +35,16 @@ test "ids are compared character by character, and all may be in any case" {
   expect city.curbs[0].signs[1].except_holidays == :every_holiday
 }
 
+test "citywide zones don't multiply with the curbs" {
+  var files = sample()
+  for n in 0..100 {
+    files.curbs.add("curb {n},10\n")
+    files.zones.add("zone {n},*,,\n")
+  }
+
+  expect load(files).curbs.sum(curb => curb.zones.size) == 2  // A and disabled, which S2 excepts
+}
+
 test "a sign with a mistake is refused" {
   (row, message) = each(
     ("S1,Elm,0,9,limit,park,daily,,", `sign "S1" is listed twice`),
