@@ -114,3 +114,49 @@ test "a holiday has a real date and its own name" {
       holidays.csv:3: all can't name a holiday, as it means every holiday
       """
 }
+
+type Zone = a | b | c
+type Scope = on_elm | on_oak | citywide
+data Excepting { is_on_elm: Bool, zones: List<Zone> }
+
+// So a loaded city is no larger than its files, and has every zone that could lift a sign.
+test "a curb has its own zones, and each citywide one that its signs except, once" (
+  scopes: List<(Zone, Scope)>,
+  posted: List<Excepting>,
+) {
+  var files = sample()
+  files.curbs.add("Ash,5\n")
+  files.zones = "zone,curb,from,to\na,Ash,0,5\nb,Ash,0,5\nc,Ash,0,5\n"
+  for (zone, scope) in scopes {
+    place = match scope {
+      :on_elm => "Elm,1,2"
+      :on_oak => "Oak,1,2"
+      :citywide => "*,,"
+    }
+
+    files.zones.add("{zone.name},{place}\n")
+  }
+
+  files.signs = "{files.signs.lines()[0]}\n"
+  for id, sign in posted {
+    permits = sign.zones.map(zone => zone.name).join(";")
+    files.signs.add(
+      "{id},{if sign.is_on_elm { "Elm" } else { "Oak" }},0,9,limit,park,daily,{permits},\n"
+    )
+  }
+
+  for curb in load(files).curbs.filter(curb => curb.name != "Ash") {
+    is_elm = curb.name == "Elm"
+    own: Scope = if is_elm { :on_elm } else { :on_oak }
+    var expected = scopes.filter(row => row.1 == own).map(row => "{row.0.name} 1.00-2.00")
+    for zone in Zone.all {
+      is_excepted = posted.any(sign => sign.is_on_elm == is_elm and sign.zones.has(zone))
+      if is_excepted and scopes.has((zone, :citywide)) {
+        expected.push("{zone.name} 0.00-{curb.span.to}")
+      }
+    }
+
+    parts = curb.zones.map(part => "{part.name} {part.span.from}-{part.span.to}")
+    expect parts.sorted() == expected.sorted()
+  }
+}
