@@ -20,14 +20,18 @@ const every_holiday = "all"
 pub fn load(files: Files) -> City {
   var curbs = read_curbs(files.curbs)
   ranks = read_precedence(files.precedence)
-  permits = read_zones(files.zones, edit curbs)
+  (permits, citywide) = read_zones(files.zones, edit curbs)
   holidays = read_holidays(files.holidays)
   holiday_names = Set.of(holidays.map(holiday => holiday.name))
   read_signs(files.signs, Declared { ranks, permits, holiday_names }, edit curbs)
 
   var sorted = curbs.values()
   sorted.sort_by(curb => curb.name[..])
-  for edit curb in sorted { curb.signs.sort_by(sign => sign.id[..]) }
+  for edit curb in sorted {
+    curb.signs.sort_by(sign => sign.id[..])
+    add_citywide_zones(edit curb, citywide)
+  }
+
   City { curbs: sorted, permits, holidays }
 }
 
@@ -64,9 +68,10 @@ fn read_precedence(text: Str) -> Map<Text, Int> {
   ranks
 }
 
-// Adds each zone to the curbs that it covers, and returns the names of all the zones.
-fn read_zones(text: Str, edit curbs: Map<Text, Curb>) -> Set<Text> {
-  var names = Set<Text>()
+// Adds each row that names a curb to that curb. Returns the names of all the zones, and then those
+// of the citywide ones.
+fn read_zones(text: Str, edit curbs: Map<Text, Curb>) -> (Set<Text>, Set<Text>) {
+  var names = Set<Text>(), citywide = Set<Text>()
   each_row("zones.csv", text, ["zone", "curb", "from", "to"], row => {
     name = read_listable_name(row, "zone")
     names.add(name)
@@ -75,13 +80,21 @@ fn read_zones(text: Str, edit curbs: Map<Text, Curb>) -> Set<Text> {
       edit curb = curbs.get(curb_name) else fail undeclared("curb", curb_name, "curbs.csv")
       curb.zones.push(ZonePart { name, span: read_span(row, curb.span) })
     } else if row.cell("from").is_empty() and row.cell("to").is_empty() {
-      for _, edit curb in curbs { curb.zones.push(ZonePart { name, span: curb.span }) }
+      citywide.add(name)
     } else {
       fail Mistake { message: "a zone on every curb has no from or to" }
     }
   })
 
-  names
+  (names, citywide)
+}
+
+// Adds just those that the curb's signs except. No other makes a difference there, and all of them
+// on every curb would take far more memory than the files do.
+fn add_citywide_zones(edit curb: Curb, citywide: Set<Text>) {
+  for name in Set.of(curb.signs.flat_map(sign => sign.except_permits)) {
+    if citywide.has(name) { curb.zones.push(ZonePart { name, span: curb.span }) }
+  }
 }
 
 fn read_holidays(text: Str) -> List<Holiday> {

@@ -26,7 +26,7 @@ test "curbs and signs are sorted, and each sign has its kind's rank" {
   expect city.curbs[0].signs[1].except_permits == ["A", "disabled"]
   expect city.curbs[0].zones.map(zone => (zone.name, zone.span.to))
     == [("A", 60.5), ("disabled", 100)]
-  expect city.curbs[1].zones.map(zone => (zone.name, zone.span.to)) == [("disabled", 50)]
+  expect city.curbs[1].zones == []
 }
 
 test "ids are compared character by character, and all may be in any case" {

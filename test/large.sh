@@ -5,7 +5,7 @@ set -eu
 header=id,curb,from,to,kind,rule,when,except_permits,except_holidays
 mkdir city
 printf 'kind,rank\ncleaning,1\nlimit,2\nloading,2\n' > city/precedence.csv
-printf 'zone,curb,from,to\nA,*,,\n' > city/zones.csv
+awk 'BEGIN{print "zone,curb,from,to\nA,*,,"; for(i=1;i<1000;i++) print "Z" i ",*,,"}' > city/zones.csv
 printf 'date,holiday\n2027-01-18,King Day\n' > city/holidays.csv
 
 # Checks the exit code, and how many stretches and conflicts are printed.
@@ -17,7 +17,7 @@ expect_counts() {
   [ "$counts" = "$1" ] || { echo "expected $1, but got $counts"; exit 1; }
 }
 
-# 100,000 signs on 25,000 curbs. Each curb has three stretches and one conflict.
+# 100,000 signs on 25,000 curbs, in 1,000 zones. Each curb has three stretches and one conflict.
 awk 'BEGIN{print "curb,length"; for(i=0;i<25000;i++) print "curb " i ",100"}' > city/curbs.csv
 awk -v header=$header 'BEGIN{
   print header
