@@ -81,16 +81,16 @@ hold for any signs, zones, holidays and permits, in every run that finishes.
   minutes in which both bind a driver with no permit. Nothing else is flagged.
 - If any driver is shown a conflict, each sign in it is flagged there and then. Flagged time is never
   shown as legal parking, except to a driver whose permit lifts one of the two signs.
-- A sign that's noted as lifted is within its hours and out of force for that whole period. It names
-  a permit of the driver's that counts there, or a holiday on that day or the one before, as the
-  note says.
+- In every minute of a period, the signs noted as lifted are just those that are within their hours,
+  out of force, and not outranked by a sign in the answer. The note says "permit" if a permit of the
+  driver's lifts the sign there, and otherwise "holiday".
 
 Only tested:
 - Reading the files and the options, which includes turning `when` into hours, giving each sign and
   zone to its curb, and refusing mistakes.
 - The code that chooses the curbs and the drivers, passes them to the proved functions, prints the
   results in order, and sets the exit code.
-- That no note on a lifted sign is missing or superfluous, and that no pair is flagged twice.
+- That no pair is flagged twice.
 
 For generated towns and options, what's printed is read back and compared with an independent model,
 and has to be the same when the rows are reversed. A town has two curbs, two zones and up to 12

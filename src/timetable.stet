@@ -55,6 +55,7 @@ fn lifted_at(
   answer: Answer,
 ) -> List<Lift> {
   claim every lift in result { signs.has(lift.sign) and is_true(lift, permits, day, minute) }
+  claim notes_the_right_signs(result, answer, signs, permits, day, minute)
 
   signs
     .filter(sign => {
@@ -91,7 +92,7 @@ pub fn periods_for(posting: Posting, held: [Text], day: Day) -> List<Period> {
   }
 
   claim every period in result {
-    has_true_lifts(period, posting.signs, held.filter(permit => posting.zones.has(permit)), day)
+    has_right_lifts(period, posting.signs, held.filter(permit => posting.zones.has(permit)), day)
   }
 
   permits = held.filter(permit => posting.zones.has(permit))
@@ -122,8 +123,8 @@ fn periods(signs: [Frozen<Sign>], permits: [Text], day: Day) -> List<Period> {
     }
   }
 
-  // So is each note that a sign is lifted.
-  claim every period in result { has_true_lifts(period, signs, permits, day) }
+  // So are its notes on lifted signs.
+  claim every period in result { has_right_lifts(period, signs, permits, day) }
 
   var day_so_far = List<Period>(), start = 0
   while start < minutes_per_day {
@@ -134,7 +135,7 @@ fn periods(signs: [Frozen<Sign>], permits: [Text], day: Day) -> List<Period> {
       }
     }
 
-    invariant every period in day_so_far { has_true_lifts(period, signs, permits, day) }
+    invariant every period in day_so_far { has_right_lifts(period, signs, permits, day) }
 
     end = next_change(signs, day, start)
     answer = answer_at(signs, permits, day, start)
@@ -143,6 +144,10 @@ fn periods(signs: [Frozen<Sign>], permits: [Text], day: Day) -> List<Period> {
     }
 
     lifted = lifted_at(signs, permits, day, start, answer)
+    prove every minute in start..end {
+      notes_the_right_signs(lifted, answer, signs, permits, day, minute)
+    }
+
     if day_so_far.last() is some(last) and last.answer == answer and last.lifted == lifted {
       day_so_far[day_so_far.size - 1].end = end
     } else {
@@ -208,20 +213,42 @@ spec fn allows_more_than(answer: Answer, minutes: Int) -> Bool {
   }
 }
 
-spec fn has_true_lifts(period: Period, signs: [Frozen<Sign>], permits: [Text], day: Day) -> Bool {
-  every lift in period.lifted {
+spec fn has_right_lifts(period: Period, signs: [Frozen<Sign>], permits: [Text], day: Day) -> Bool {
+  (every lift in period.lifted {
     signs.has(lift.sign)
       and every minute in period.start..period.end { is_true(lift, permits, day, minute) }
+  })
+    and every minute in period.start..period.end {
+      notes_the_right_signs(period.lifted, period.answer, signs, permits, day, minute)
+    }
+}
+
+// A sign has a note just when it's lifted, and no sign in the answer outranks it.
+spec fn notes_the_right_signs(
+  lifted: [Lift],
+  answer: Answer,
+  signs: [Frozen<Sign>],
+  permits: [Text],
+  day: Day,
+  minute: Minute,
+) -> Bool {
+  every sign in signs {
+    (any lift in lifted { lift.sign == sign })
+      == (sign.is_scheduled(day, minute)
+        and not sign.is_in_force(permits, day, minute)
+        and not any named in answer.signs { named.rank < sign.rank })
   }
 }
 
-// The sign's hours are running, it isn't in force, and it names the permit or the holiday.
+// The sign's hours are running, it isn't in force, and it names the permit or the holiday. A
+// holiday gets the credit only if no permit lifts the sign.
 spec fn is_true(lift: Lift, permits: [Text], day: Day, minute: Minute) -> Bool {
   lift.sign.is_scheduled(day, minute)
     and not lift.sign.is_in_force(permits, day, minute)
     and match lift.cause {
       :permit => names_permit(lift.sign, permits)
-      :holiday =>
-        names_holiday(lift.sign, day.holidays) or names_holiday(lift.sign, day.holidays_yesterday)
+      :holiday => not names_permit(lift.sign, permits)
+        and (names_holiday(lift.sign, day.holidays)
+          or names_holiday(lift.sign, day.holidays_yesterday))
     }
 }
