@@ -66,7 +66,7 @@ The proofs begin once the files have been read, and stop before anything is put 
 hold for any signs, zones, holidays and permits, in every run that finishes.
 [src/guarantees.stet](src/guarantees.stet) joins them into rules about one driver, place and minute.
 - A curb's stretches cover it with no gap or overlap. Each has exactly the signs that govern it and
-  the zones whose permits count there, and differs from the next.
+  the zones whose permits count there, and differs from the next in one of those.
 - The week is the Monday to Sunday that has the date, and each day has exactly its own holidays and
   those of the day before. Any date in the years 1 to 9998 is accepted.
 - A day's periods cover it with no gap or overlap, and each one's answer holds for its every minute.

@@ -19,6 +19,10 @@ fn Curb.posting_at(self, point: Distance) -> Posting {
     result.zones.has(name) == permit_counts(name, point, result.signs, @zones)
   }
 
+  // Both lists have a fixed order, so that postings can be compared with ==.
+  claim identical(result.signs, @signs.filter(sign => sign.span.covers(point)))
+  claim result.zones.strictly_sorted((a, b) => a < b)
+
   signs = @signs.filter(sign => sign.span.covers(point))
   var zones = @zones
     .filter(zone => zone.span.covers(point))
@@ -66,13 +70,19 @@ pub fn Curb.stretches(self) -> List<Stretch> {
   // At every point of a stretch, its zones are the ones whose permits count there.
   claim every stretch in result { has_its_zones(stretch, @zones) }
 
-  // The curb is cut only where something changes.
-  claim every i in 1..result.size { result[i - 1].posting != result[i].posting }
+  // The curb is cut only where a sign or a zone begins or ends to count.
+  claim every i in 1..result.size { differ(result[i - 1].posting, result[i].posting) }
 
   var stretches = List<Stretch>(), from = @span.from
   while from < @span.to {
+    invariant if stretches.last() is some(last) { last.posting == @posting_at(last.span.from) }
+
     to = @next_edge(from)
     posting = @posting_at(from)
+    if stretches.last() is some(last) {
+      proof same_items_mean_same_posting(self, last.span.from, from)
+    }
+
     if stretches.size > 0 and stretches[stretches.size - 1].posting == posting {
       stretches[stretches.size - 1].span.to = to
     } else {
@@ -83,6 +93,28 @@ pub fn Curb.stretches(self) -> List<Stretch> {
   }
 
   stretches
+}
+
+// One has a sign or a zone that the other lacks. Another order, or a repeat, isn't a difference.
+spec fn differ(a: Posting, b: Posting) -> Bool {
+  not (have_same_items(a.signs, b.signs) and have_same_items(a.zones, b.zones))
+}
+
+pub spec fn have_same_items<T: Exact + Equal>(a: [T], b: [T]) -> Bool {
+  (every item in a { b.has(item) }) and every item in b { a.has(item) }
+}
+
+// Two points that have the same signs and zones have them in the same order.
+proof fn same_items_mean_same_posting(curb: Curb, one: Distance, other: Distance) {
+  claim differ(curb.posting_at(one), curb.posting_at(other))
+    == (curb.posting_at(one) != curb.posting_at(other))
+
+  a = curb.posting_at(one)
+  b = curb.posting_at(other)
+  if not differ(a, b) {
+    filter_same(curb.signs, sign => sign.span.covers(one), sign => sign.span.covers(other))
+    same_members_sorted(a.zones, b.zones, (x, y) => x < y)
+  }
 }
 
 spec fn has_no_edge(span: Span, from: Distance, to: Distance) -> Bool {

@@ -3,7 +3,7 @@
 import ./answers { Answer, follows_from }
 import ./calendar { Day, Minute }
 import ./conflicts { Conflict, find, is_between, is_real, lists_minute, misses_nothing }
-import ./curbs { Curb, Stretch, has_its_signs, has_its_zones, permit_counts }
+import ./curbs { Curb, Stretch, has_its_signs, has_its_zones, have_same_items, permit_counts }
 import ./signs { Distance, Sign }
 import ./timetable { Period, is_excused, is_right_under, periods_for }
 
@@ -162,8 +162,4 @@ spec fn has_valid_permit(sign: Sign, curb: Curb, visit: Visit) -> Bool {
 spec fn covers(conflict: Conflict, visit: Visit) -> Bool {
   conflict.span.from <= visit.point < conflict.span.to
     and lists_minute(conflict.hours, visit.day, visit.minute)
-}
-
-spec fn have_same_items<T: Exact + Equal>(a: [T], b: [T]) -> Bool {
-  (every item in a { b.has(item) }) and every item in b { a.has(item) }
 }
