@@ -78,7 +78,8 @@ hold for any signs, zones, holidays and permits, in every run that finishes.
 - Nobody is told that they may park under a ban, or outstay a limit, unless a sign in force outranks
   it. Nobody is given a ban or a limit that no sign in force states.
 - Any two signs of equal rank that disagree in that week are flagged, with just the place and the
-  minutes in which both bind a driver with no permit. Nothing else is flagged.
+  minutes in which both bind a driver with no permit. Nothing else is flagged, and no pair is flagged
+  twice, provided that no sign is listed twice.
 - If any driver is shown a conflict, each sign in it is flagged there and then. Flagged time is never
   shown as legal parking, except to a driver whose permit lifts one of the two signs.
 - In every minute of a period, the signs noted as lifted are just those that are within their hours,
@@ -90,7 +91,6 @@ Only tested:
   zone to its curb, and refusing mistakes.
 - The code that chooses the curbs and the drivers, passes them to the proved functions, prints the
   results in order, and sets the exit code.
-- That no pair is flagged twice.
 
 For generated towns and options, what's printed is read back and compared with an independent model,
 and has to be the same when the rows are reversed. A town has two curbs, two zones and up to 12

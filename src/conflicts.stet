@@ -89,9 +89,20 @@ pub fn find(signs: [Frozen<Sign>], week: [Day]) -> List<Conflict> {
     signs.has(conflict.first) and signs.has(conflict.second) and is_real(conflict, week)
   }
 
+  // No pair is flagged twice, unless a sign was listed twice.
+  claim if are_distinct(signs) { has_each_pair_once(result) }
+
   var found = List<Conflict>()
   for i, first in signs {
+    invariant if are_distinct(signs) {
+      has_each_pair_once(found) and has_only_pairs_before(found, signs, i, 0)
+    }
+
     for j in i + 1..signs.size {
+      invariant if are_distinct(signs) {
+        has_each_pair_once(found) and has_only_pairs_before(found, signs, i, j)
+      }
+
       if conflict_between(first, signs[j], week) is some(conflict) { found.push(conflict) }
     }
   }
@@ -113,6 +124,29 @@ pub spec fn misses_nothing(found: [Conflict], signs: [Frozen<Sign>], week: [Day]
             }
           }
         }
+      }
+    }
+  }
+}
+
+spec fn are_distinct(signs: [Frozen<Sign>]) -> Bool {
+  every i in 0..signs.size {
+    every j in i + 1..signs.size { signs[i] != signs[j] }
+  }
+}
+
+spec fn has_each_pair_once(found: [Conflict]) -> Bool {
+  every i in 0..found.size {
+    every j in i + 1..found.size { not is_between(found[i], found[j].first, found[j].second) }
+  }
+}
+
+// Nothing has been found for the signs at `i` and `j`, or for any pair that's tried after them.
+spec fn has_only_pairs_before(found: [Conflict], signs: [Frozen<Sign>], i: Int, j: Int) -> Bool {
+  every a in 0..signs.size {
+    every b in a + 1..signs.size {
+      if a > i or (a == i and b >= j) {
+        every conflict in found { not is_between(conflict, signs[a], signs[b]) }
       }
     }
   }
