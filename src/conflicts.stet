@@ -94,6 +94,7 @@ pub fn find(signs: [Frozen<Sign>], week: [Day]) -> List<Conflict> {
 
   var found = List<Conflict>()
   for i, first in signs {
+    // Pairs are tried in order, so the next one can't have been flagged yet.
     invariant if are_distinct(signs) {
       has_each_pair_once(found) and has_only_pairs_before(found, signs, i, 0)
     }

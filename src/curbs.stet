@@ -111,10 +111,7 @@ proof fn same_items_mean_same_posting(curb: Curb, one: Distance, other: Distance
 
   a = curb.posting_at(one)
   b = curb.posting_at(other)
-  if not differ(a, b) {
-    filter_same(curb.signs, sign => sign.span.covers(one), sign => sign.span.covers(other))
-    same_members_sorted(a.zones, b.zones, (x, y) => x < y)
-  }
+  if not differ(a, b) { same_members_sorted(a.zones, b.zones, (x, y) => x < y) }
 }
 
 spec fn has_no_edge(span: Span, from: Distance, to: Distance) -> Bool {

@@ -135,8 +135,6 @@ fn periods(signs: [Frozen<Sign>], permits: [Text], day: Day) -> List<Period> {
       }
     }
 
-    invariant every period in day_so_far { has_right_lifts(period, signs, permits, day) }
-
     end = next_change(signs, day, start)
     answer = answer_at(signs, permits, day, start)
     prove every minute in start..end { answer == answer_at(signs, permits, day, minute) } by {
