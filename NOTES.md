@@ -9,16 +9,29 @@
    driver gets the remaining sign's answer, and the two signs are flagged for everyone else.
 3. **Should a permit ever leave its holder worse off?** A lifted sign is treated as if it weren't
    there. So if "park 2h, except permit A" outranks a ban that doesn't except A, the holder of A
-   gets the ban. That's the safer reading, since nothing says that the permit lifts the ban.
+   gets the ban. That's the safer reading, since nothing says that the permit lifts the ban. A
+   holiday works the same way.
+4. **Do two bans disagree if they except different permits?** Here they don't. Where "permit A only"
+   overlaps "permit B only" at equal rank, only a driver with both may park, and nothing is flagged.
+5. **Should conflicts be looked for beyond the chosen week?** Here they aren't, so a holiday can
+   hide one that's there in every other week, and the tool exits with 0.
+6. **Should a cell that's ignored be allowed a line break?** Here it is, since spreadsheets export
+   such notes. But in a file that's typed by hand, a `"` as a ditto mark on two rows is then one
+   note, and the rows after the first mark are lost up to the second, bans included, with no
+   warning. Refusing every line break would stop that, and would refuse those exports too.
+7. **Should all-day hours have to be written out?** Here days with no hours mean all day, so
+   `Mon;Wed 08:00-10:00` is all of Monday, though its author may have meant `Mon Wed 08:00-10:00`.
 
 ## Rules that must always hold
 1. Every minute on every stretch has exactly one answer for a given driver.
 2. The order in which the signs were listed makes no difference.
-3. The answer comes from the highest-ranking signs in force, and names them.
+3. The answer comes from the highest-ranking signs in force, and names them. A conflict names the
+   signs that disagree instead, whatever their rank (question 1).
 4. An overnight ban goes on past midnight, including from Sunday into Monday.
 5. A permit or a holiday lifts only the signs that say it does, and a permit only inside its zone.
 6. When signs of equal rank disagree, the place, hours and signs are flagged, and that time is never
-   shown as legal parking. Nothing else is flagged.
+   shown as legal parking, except to a driver whose permit lifts one of them (question 2). Nothing
+   else is flagged.
 7. The stretches of a curb cover all of it, and the rules never change within one.
 
 ## Other rules
@@ -26,19 +39,21 @@
 - Hours include their start and not their end, and so do distances. Signs that only touch don't
   conflict.
 - A time limit is shown as the sign states it. It isn't shortened because a ban is about to begin.
-- Conflicts are those of the chosen week, so a holiday can hide one. They're listed for each two
-  signs, for a driver with no permit, whatever `--permit` says. `--curb` narrows them, and the exit
-  code with them.
+- Conflicts are listed for each two signs, for a driver with no permit, whatever `--permit` says.
+  `--curb` narrows them, and the exit code with them.
+- A holiday counts only on the dates that are listed. A year with none gets no warning.
 - A curb is cut where one sign gives way to another, even if both say the same. A zone's edge is a
   cut only under a sign that excepts that zone.
 - A sign may except a permit outside that permit's zone. The permit lifts nothing there, and the
-  stretch says "not valid here".
+  stretch says "not valid here". The list of conflicts quotes the sign without that remark.
 - A row notes each sign that's lifted during its hours, unless a sign that the row names outranks
   it. If both a permit and a holiday lift it, the note says "permit".
 - Names have to match exactly, apart from spaces around them, in the files and in the options. One
   that isn't declared, or a curb, kind, sign or needed column that's listed twice, is refused.
   Headers, days, rules and `all` may be in any case.
 - Blank rows are skipped. Any other row needs as many cells as the header.
+- A point is always a decimal point: a distance of `1.200` is 1.2, and `park 1.30h` is 1h18m.
+- A file that's a link to somewhere outside the folder is refused.
 - Giving `--curb` or `--week` twice is refused.
 - Hours that end when they start, and a range of days such as Mon-Mon, are refused as unclear.
 - If a file has mistakes, nothing is printed but the first mistake in each of its rows. Files are

@@ -30,7 +30,7 @@ A row has the days, the hours, the answer and the signs that say so. The conflic
         Tue-Fri  09:00-10:00
 
 It exits with 0 if there are no conflicts, 1 if there are, 2 for a mistake in an option or a file,
-and 3 if the output couldn't be written.
+3 if the output couldn't be written, and 141 if its reader stopped early, as `head` does.
 
 ## The files
 The folder has five CSV files in UTF-8, like those in [example/](example). Each needs its header,
@@ -95,8 +95,11 @@ Only tested:
 For generated towns and options, what's printed is read back and compared with an independent model,
 and has to be the same when the rows are reversed. A town has two curbs, two zones and up to 12
 signs, each with up to three clauses, and hours that can differ by a minute. The model's week is
-always the same one, so other weeks, the layout and the error messages are tested by examples. A
-city of 100,000 signs takes a few seconds.
+always the same one, so other weeks, the layout and the error messages are tested by examples. The
+reading of headers, rows and zones is also tested on generated files.
+
+A city of 100,000 signs takes a few seconds. Time grows with the square of the signs on any one
+curb, so that 10,000 on a single curb take about a second, and 40,000 about 15.
 
 Indexes and arithmetic that aren't proved safe are checked at run time, as is the rule that a span
 or a run of hours begins before it ends.
