@@ -1,6 +1,7 @@
 // These tests run the real main on a simulated machine, which has the example city in city/.
 import server/scenarios { CommandResult, run_command, start_command, write_file }
 import ./model { Request, Town }
+import ./samples { line_break }
 
 const example = embed "../example/"
 
@@ -11,9 +12,23 @@ fn with_city(scene: fn()) {
   })
 }
 
-fn write_signs(rows: [Str]) {
+// A smaller city, with one curb and two citywide zones.
+fn with_elm(scene: fn()) {
+  with_city(() => {
+    write_file("city/curbs.csv", "curb,length\nElm,100\n")
+    write_file("city/precedence.csv", "kind,rank\nfire,1\nevent,1\nresident,2\nlimit,3\n")
+    write_file("city/zones.csv", "zone,curb,from,to\nA,*,,\nB,*,,\n")
+    write_file("city/holidays.csv", "date,holiday\n2027-01-18,MLK\n")
+    scene()
+  })
+}
+
+fn write_signs(rows: [Str], has_notes: Bool = false) {
   header = "id,curb,from,to,kind,rule,when,except_permits,except_holidays"
-  write_file("city/signs.csv", "{header}\n{rows.join("\n")}\n")
+  write_file(
+    "city/signs.csv",
+    "{header}{if has_notes { ",notes" } else { "" }}\n{rows.join("\n")}\n",
+  )
 }
 
 fn refusal(message: Str) -> CommandResult {
@@ -198,6 +213,50 @@ test "a wrong option or file is refused before anything is printed" with scenari
     write_signs(["X,Oak,0,9,time limit,park,daily,,", "Y,Elm St north,0,9,time limit,park,,,"])
     expect run_command("city --week 2027-01-06")
       == refusal("signs.csv:2: curb \"Oak\" isn't in curbs.csv\ncurbs: signs.csv:3: when is blank")
+  })
+}
+
+test "two ditto marks are refused, and don't swallow the ban between them" with scenarios {
+  with_elm(() => {
+    write_signs(
+      [
+        "S1,Elm,0,100,limit,park 1h,daily,,,checked 2026",
+        `S2,Elm,0,50,resident,no parking,Thu 09:00-11:00,,,"`,
+        `S3,Elm,0,20,fire,no parking,daily,,,"`,
+      ],
+      has_notes: true,
+    )
+    expect run_command("city --week 2027-01-12") == refusal("signs.csv:3: {line_break}")
+  })
+}
+
+test "a real note of two lines is refused too" with scenarios {
+  with_elm(() => {
+    write_file(
+      "city/holidays.csv",
+      "date,notes,holiday\n2027-01-01,\"moved by\nthe council\",New Year\n",
+    )
+    write_signs(["S1,Elm,0,100,limit,park 1h,daily,,all"])
+    expect run_command("city --week 2027-01-12") == refusal("holidays.csv:2: {line_break}")
+  })
+}
+
+test "a quoted note on one line may have commas and doubled quotes" with scenarios {
+  with_elm(() => {
+    write_signs([`S1,Elm,0,100,fire,no parking,daily,,,"bent, 12"" plate"`], has_notes: true)
+    expect run_command("city --week 2027-01-12") == CommandResult {
+      stdout: """
+        Week of Mon 2027-01-11 to Sun 2027-01-17
+
+        Elm, 0 to 100
+          S1 (fire, rank 1): no parking, daily
+          Every driver:
+            Mon-Sun  00:00-24:00  no parking  S1
+
+        No conflicts this week.
+
+        """,
+    }
   })
 }
 

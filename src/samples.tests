@@ -23,3 +23,6 @@ pub fn sign(id: Str, rank: Int, rule: Rule) -> Sign {
   windows = List.filled_by(7, index => hours(index + 1, 0, 24))
   Sign { id, span: Span { from: 0, to: 100 }, kind: "sample", rank, rule, when: "daily", windows }
 }
+
+pub const line_break =
+  `a cell has a line break, but a row has to be one line: a stray " may be the cause`
