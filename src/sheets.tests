@@ -1,3 +1,5 @@
+import ./samples { line_break }
+
 fn read(text: Str) -> List<Text> {
   var rows = List<Text>()
   each_row("f.csv", text, ["id", "tags"], row => {
@@ -142,4 +144,67 @@ test "every row is read, reported at its own line, or blank" (
   }
 
   expect outcome(lines) == if mistakes.is_empty() { rows } else { mistakes }
+}
+
+test "a line break is refused in any cell, at the line on which its row begins" {
+  gap = each("\n", "\r\n", "\r")
+  row = each(
+    "\"1{gap}2\",a,x",
+    "1,a,\"x{gap}y\"",
+    "1,a,\"x{gap}\"",     // Trimming the cell would hide it.
+    ",,\"{gap}\"",        // The row is otherwise blank.
+    "1,\"a{gap}2,b,x\"",  // The row is a cell short as well.
+  )
+  expect outcome(["id,tags,note", "", row, "3,c,z"]) == ["f.csv:3: {line_break}"]
+}
+
+test "a line break is refused in the header, and above it" {
+  header = each("id,tags,\"\n1,a,\"", "\"id\n\",tags", "\"\n\"\nid,tags")
+  expect outcome(["", header]) == ["f.csv:2: {line_break}"]
+}
+
+// How a line's quotes are left at its end.
+type Quoting = closed | open | never_opened
+
+table Note | cell: Str       | quoting: Quoting {
+  empty    | ""              | :closed
+  plain    | "x"             | :closed
+  comma    | `"bent, faded"` | :closed
+  inches   | `"12"" plate"`  | :closed
+  ditto    | `"`             | :open
+  opening  | `"moved by`     | :open
+  closing  | `the council"`  | :never_opened
+}
+
+data NotedLine { is_filled: Bool, note: Note }
+
+test "every line that isn't blank is read as its own row, or the file is refused there" (
+  heading: Note,
+  body: List<NotedLine>,
+  is_crlf: Bool,
+) {
+  var lines: List<Text> = ["id,tags,{heading.cell}"], rows = List<Text>()
+  for line in body {
+    // A line with only a note would be refused for its blank id, unless it's a stray quote.
+    is_filled = line.is_filled or (line.note.quoting == :closed and line.note != :empty)
+    id = lines.size
+    lines.push("{if is_filled { "{id},a" } else { "," }},{line.note.cell}")
+    if is_filled { rows.push("{id}=a") }
+  }
+
+  found = outcome([lines.join(if is_crlf { "\r\n" } else { "\n" })])
+  notes = List.filled(1, heading) + body.map(line => line.note)
+  if notes.find_where(note => note.quoting != :closed) is some(at) {
+    message = if notes[at].quoting == :never_opened {
+      "an unquoted cell contains a quote"
+    } else if lines[at + 1..].any(line => line.has('"')) {
+      line_break
+    } else {
+      "a quote isn't closed"
+    }
+
+    expect found.first_items(1) == ["f.csv:{at + 1}: {message}"]
+  } else {
+    expect found == rows
+  }
 }
