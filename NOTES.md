@@ -15,11 +15,7 @@
    overlaps "permit B only" at equal rank, only a driver with both may park, and nothing is flagged.
 5. **Should conflicts be looked for beyond the chosen week?** Here they aren't, so a holiday can
    hide one that's there in every other week, and the tool exits with 0.
-6. **Should a cell that's ignored be allowed a line break?** Here it is, since spreadsheets export
-   such notes. But in a file that's typed by hand, a `"` as a ditto mark on two rows is then one
-   note, and the rows after the first mark are lost up to the second, bans included, with no
-   warning. Refusing every line break would stop that, and would refuse those exports too.
-7. **Should all-day hours have to be written out?** Here days with no hours mean all day, so
+6. **Should all-day hours have to be written out?** Here days with no hours mean all day, so
    `Mon;Wed 08:00-10:00` is all of Monday, though its author may have meant `Mon Wed 08:00-10:00`.
 
 ## Rules that must always hold
@@ -33,6 +29,7 @@
    shown as legal parking, except to a driver whose permit lifts one of them (question 2). Nothing
    else is flagged.
 7. The stretches of a curb cover all of it, and the rules never change within one.
+8. Every line of a file that isn't blank is read as its own row, or the file is refused.
 
 ## Other rules
 - Times are those on the city's clocks, so every day has 24 hours, even when the clocks change.
@@ -52,11 +49,13 @@
   that isn't declared, or a curb, kind, sign or needed column that's listed twice, is refused.
   Headers, days, rules and `all` may be in any case.
 - Blank rows are skipped. Any other row needs as many cells as the header.
+- A line break in a cell is an LF or a CR, and is refused even in a row that's otherwise blank.
 - A point is always a decimal point: a distance of `1.200` is 1.2, and `park 1.30h` is 1h18m.
 - A file that's a link to somewhere outside the folder is refused.
 - Giving `--curb` or `--week` twice is refused.
 - Hours that end when they start, and a range of days such as Mon-Mon, are refused as unclear.
 - If a file has mistakes, nothing is printed but the first mistake in each of its rows. Files are
   checked in the order curbs, precedence, zones, holidays, signs, stopping at the first bad one. A
-  misplaced quote ends a file's checking there, since the rows after it can't be told apart.
+  quote that isn't valid CSV ends a file's checking there, since the rows after it can't be told
+  apart. The lines that a pair of quotes joins count as one row.
 - Curbs are printed in order of name, and signs in order of id, compared character by character.

@@ -36,6 +36,11 @@ It exits with 0 if there are no conflicts, 1 if there are, 2 for a mistake in an
 The folder has five CSV files in UTF-8, like those in [example/](example). Each needs its header,
 even if it has no rows. Columns may be in any order, and other columns are ignored.
 
+**A row is one line.** A cell may be quoted, to hold commas or doubled quotes, but a line break in
+any cell is refused, even in the header or an ignored column. A stray `"`, such as a ditto mark, can
+cause that, so write the note out. If your export has notes of several lines, replace their line
+breaks with spaces in the spreadsheet, or leave that column out, and export it again.
+
 | File | Columns | Meaning |
 |-|-|-|
 | curbs.csv | curb, length | One side of a block. Distances run from one end, in any one unit, with up to two decimals. |
@@ -96,7 +101,7 @@ For generated towns and options, what's printed is read back and compared with a
 and has to be the same when the rows are reversed. A town has two curbs, two zones and up to 12
 signs, each with up to three clauses, and hours that can differ by a minute. The model's week is
 always the same one, so other weeks, the layout and the error messages are tested by examples. The
-reading of headers, rows and zones is also tested on generated files.
+reading of headers, rows, quotes and zones is also tested on generated files.
 
 A city of 100,000 signs takes a few seconds. Time grows with the square of the signs on any one
 curb, so that 10,000 on a single curb take about a second, and 40,000 about 15.

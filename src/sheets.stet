@@ -8,13 +8,18 @@ pub data InvalidFile { messages: List<Text> }
 
 pub type Row { cells: Map<Text, Text> }
 
+// CSV allows a line break between quotes, but two stray quotes would then swallow the rows between.
+const line_break_message =
+  `a cell has a line break, but a row has to be one line: a stray " may be the cause`
+
 // Passes each row that isn't blank to `accept`, with just the given columns. It goes on past a row
 // with a mistake, so that one run reports them all.
 pub fn each_row(file: Str, text: Str, columns: [Str], accept: fn(Row) fails Mistake) {
   var messages = List<Text>()
+
+  // A named_reader would stop at a row of the wrong length, even a blank one.
+  var reader = csv.reader(text, ',')
   {
-    // A named_reader would stop at a row of the wrong length, even a blank one.
-    var reader = csv.reader(text, ',')
     header = read_header(file, edit reader, columns)
     while next_filled_row(edit reader) {
       accept(read_row(reader.row, header)) catch Mistake(mistake) {
@@ -22,7 +27,9 @@ pub fn each_row(file: Str, text: Str, columns: [Str], accept: fn(Row) fails Mist
       }
     }
   } catch csv.ParseError(e) {
-    messages.push("{file}:{e.line}: {e.kind.message()}")
+    // If the row got past its first line, that's its first mistake.
+    message: Text = if e.line > reader.line { line_break_message } else { "{e.kind.message()}" }
+    messages.push("{file}:{reader.line}: {message}")
   }
 
   if not messages.is_empty() { fail InvalidFile { messages } }
@@ -30,11 +37,14 @@ pub fn each_row(file: Str, text: Str, columns: [Str], accept: fn(Row) fails Mist
 
 fn next_filled_row(edit reader: csv.Reader) -> Bool {
   while reader.next() {
-    if reader.row.any(cell => not unicode.trim(cell).is_empty()) { return true }
+    is_blank = reader.row.all(cell => unicode.trim(cell).is_empty())
+    if not is_blank or has_line_break(reader.row) { return true }
   }
 
   false
 }
+
+fn has_line_break(row: [Text]) -> Bool { row.any(cell => cell.has('\n') or cell.has('\r')) }
 
 // `positions` has only the columns that are read.
 type Header { width: Int, positions: Map<Text, Int> }
@@ -44,6 +54,9 @@ fn read_header(file: Str, edit reader: csv.Reader, columns: [Str]) -> Header {
   if next_filled_row(edit reader) {
     names = reader.row.map(name => unicode.trim(name).lower_ascii())
     line = reader.line
+    if has_line_break(reader.row) {
+      fail InvalidFile { messages: ["{file}:{line}: {line_break_message}"] }
+    }
   }
 
   var positions = Map<Text, Int>(), missing = List<Text>()
@@ -63,6 +76,7 @@ fn read_header(file: Str, edit reader: csv.Reader, columns: [Str]) -> Header {
 }
 
 fn read_row(row: [Text], header: Header) -> Row {
+  if has_line_break(row) { fail Mistake { message: line_break_message } }
   if row.size != header.width {
     fail Mistake { message: "a row has a different number of cells than the header" }
   }

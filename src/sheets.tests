@@ -10,7 +10,7 @@ fn read(text: Str) -> List<Text> {
 }
 
 test "a spreadsheet's export is read, with its extra columns and blank rows" {
-  expect read("\u{feff}Tags, ID ,note\r\na; b;a;,1,x\r\n,,\r\n,\" 2,3\",\"y\nz\"\r\n")
+  expect read("\u{feff}Tags, ID ,note\r\na; b;a;,1,x\r\n,,\r\n,\" 2,3\",\"y, z\"\r\n")
     == ["1=a+b", "2,3="]
 }
 
@@ -49,11 +49,12 @@ test "a row with too few or too many cells doesn't hide the mistakes after it" {
 }
 
 test "every row's mistake is reported, up to one that breaks the CSV" {
-  _ = read("id,tags\n,a\n1,b\n\"2\n\u{1b}\",c\n3,\"d\n") catch e {
+  _ = read("id,tags\n,a\n1,b\n\"2\n\u{1b}\",c\n3\u{1b},d\n4,\"e\n") catch e {
     expect e.messages == [
       "f.csv:2: id is blank",
-      "f.csv:4: id has a line break or another control character",
-      "f.csv:6: a quote isn't closed",
+      "f.csv:4: {line_break}",
+      "f.csv:6: id has a line break or another control character",
+      "f.csv:7: a quote isn't closed",
     ]
     return
   }
