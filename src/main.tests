@@ -260,6 +260,42 @@ test "a quoted note on one line may have commas and doubled quotes" with scenari
   })
 }
 
+test "Mon;Wed 08:00-10:00 is refused, and doesn't make all of Monday legal" with scenarios {
+  with_elm(() => {
+    write_signs([
+      "S1,Elm,0,100,event,park 2h,Mon;Wed 08:00-10:00,,",
+      "S2,Elm,0,100,resident,no parking,daily,,",
+    ])
+    expect run_command("city --week 2027-01-12") == refusal(
+      `signs.csv:2: "Mon;Wed 08:00-10:00" has days with no hours before days with hours: `
+        + "write the days together, as in Mon Wed 08:00-10:00, or write 00:00-24:00 for all day"
+    )
+  })
+}
+
+test "days with no hours are all day if no later part has hours" with scenarios {
+  with_elm(() => {
+    write_signs(["S1,Elm,0,100,resident,no parking,Mon 00:00-24:00; Wed 08:00-10:00; Sat; Sun,,"])
+    expect run_command("city --week 2027-01-12") == CommandResult {
+      stdout: """
+        Week of Mon 2027-01-11 to Sun 2027-01-17
+
+        Elm, 0 to 100
+          S1 (resident, rank 2): no parking, Mon 00:00-24:00; Wed 08:00-10:00; Sat; Sun
+          Every driver:
+            Mon,Sat-Sun  00:00-24:00  no parking      S1
+            Tue,Thu-Fri  00:00-24:00  park, no limit  no sign
+            Wed          00:00-08:00  park, no limit  no sign
+                         08:00-10:00  no parking      S1
+                         10:00-24:00  park, no limit  no sign
+
+        No conflicts this week.
+
+        """,
+    }
+  })
+}
+
 test "a reader that goes away ends the tool with 141" with scenarios {
   with_city(() => {
     process = start_command("city --week 2027-01-06")
