@@ -49,3 +49,27 @@ test "hours that are impossible or unclear are refused" {
 expect hours_text(5, 1440) == "00:05-24:00"
 expect days_text([1, 2, 3, 5, 7]) == "Mon-Wed,Fri,Sun"
 expect distance_text(100) == "100" and distance_text(0) == "0" and distance_text(12.5) == "12.5"
+
+type StartHour = Int where 0 <= it <= 23
+
+// A day, with the hours from `from` to midnight or else with none.
+data Part { weekday: Weekday, from: StartHour? }
+type Parts = List<Part> where 1 <= it.size <= 5
+
+fn Part.text(self) -> Text {
+  day = weekday_names[@weekday - 1]
+  if @from is some(hour) { "{day} {hour.zero_pad(2)}:00-24:00" } else { "{day}" }
+}
+
+test "a day gets the hours written with it, or all day if none come later, or is refused" (
+  parts: Parts,
+  is_spaced: Bool,
+) {
+  text = parts.map(part => part.text()).join(if is_spaced { "; " } else { ";" })
+  last_with_hours = parts.find_last_where(part => part.from is not none) else 0
+  if parts[..last_with_hours].any(part => part.from is none) {
+    expect parse_when(text) fails Mistake { .. }
+  } else {
+    expect parse_when(text) == parts.map(part => hours(part.weekday, part.from else 0, 24))
+  }
+}
