@@ -15,8 +15,6 @@
    overlaps "permit B only" at equal rank, only a driver with both may park, and nothing is flagged.
 5. **Should conflicts be looked for beyond the chosen week?** Here they aren't, so a holiday can
    hide one that's there in every other week, and the tool exits with 0.
-6. **Should all-day hours have to be written out?** Here days with no hours mean all day, so
-   `Mon;Wed 08:00-10:00` is all of Monday, though its author may have meant `Mon Wed 08:00-10:00`.
 
 ## Rules that must always hold
 1. Every minute on every stretch has exactly one answer for a given driver.

@@ -52,8 +52,10 @@ breaks with spaces in the spreadsheet, or leave that column out, and export it a
 - **rule** is `no parking`, `park`, or `park` with a limit, such as `park 15m` or `park 1h30m`.
   "Permit holders only" is `no parking` with the permit as an exception.
 - **when** is days and then any hours: `daily`, `Mon-Fri 08:00-18:00; Sat 08:00-12:00` or
-  `Tue Thu 07:00-09:00 16:00-18:00`. Hours have two digits, on a 24-hour clock. With no hours, it's
-  all day. `Sun 22:00-06:00` begins on Sunday and ends on Monday.
+  `Tue Thu 07:00-09:00 16:00-18:00`. Hours have two digits, on a 24-hour clock. `Sun 22:00-06:00`
+  begins on Sunday and ends on Monday. Days with no hours mean all day, as in `Sat; Sun` and
+  `Mon-Fri 18:00-08:00; Sat Sun`, but are refused if any later part has hours. So in place of
+  `Mon;Wed 08:00-10:00`, write `Mon Wed 08:00-10:00` or `Mon 00:00-24:00; Wed 08:00-10:00`.
 - **except_permits** lists zones, with `;` between them. A permit counts only inside its zone.
 - **except_holidays** is `all`, or lists holidays by name, with `;` between them.
 
@@ -101,7 +103,7 @@ For generated towns and options, what's printed is read back and compared with a
 and has to be the same when the rows are reversed. A town has two curbs, two zones and up to 12
 signs, each with up to three clauses, and hours that can differ by a minute. The model's week is
 always the same one, so other weeks, the layout and the error messages are tested by examples. The
-reading of headers, rows, quotes and zones is also tested on generated files.
+reading of headers, rows, quotes, zones and the parts of `when` is also tested on generated input.
 
 A city of 100,000 signs takes a few seconds. Time grows with the square of the signs on any one
 curb, so that 10,000 on a single curb take about a second, and 40,000 about 15.

@@ -125,15 +125,22 @@ fn Run.writable(self) -> Run {
 }
 
 fn ModelSign.when(self, times: [Text]) -> Text {
-  clauses = @clauses.map(clause => {
+  var clauses = List<Text>()
+  for at, clause in @clauses {
     var text = clause.days.text()
+
+    // All day has to be written out if a later clause has hours.
+    if clause.runs.is_empty() and @clauses[at + 1..].any(later => not later.runs.is_empty()) {
+      text.add(" 00:00-24:00")
+    }
+
     for run in clause.runs.map(run => run.writable()) {
       end = if run.last == 5 and not run.writes_24 { 0 } else { run.last + 1 }
       text.add(" {times[run.first]}-{times[end]}")
     }
 
-    text
-  })
+    clauses.push(text)
+  }
 
   clauses.join("; ")
 }

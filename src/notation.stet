@@ -36,9 +36,10 @@ pub fn rule_text(rule: Rule) -> Text {
 
 const word_separators = ascii_set(" ,")
 
-// Reads clauses such as "Mon-Fri 07:00-09:00 16:00-18:00; Sat". Days with no hours mean all day.
+// Reads clauses such as "Mon-Fri 07:00-09:00 16:00-18:00; Sat". Days with no hours mean all day,
+// and have to come last, since "Mon;Wed 08:00-10:00" may be meant to give both days those hours.
 pub fn parse_when(text: Str) -> List<Window> {
-  var windows = List<Window>()
+  var windows = List<Window>(), has_days_without_hours = false
   for clause in text.split(';') {
     words = clause.split_in(word_separators).filter(word => not word.is_empty())
     day_count = words.find_where(word => word[0].is_digit()) else words.size
@@ -49,7 +50,16 @@ pub fn parse_when(text: Str) -> List<Window> {
     }
 
     var hours = words[day_count..].map(word => parse_hours(word))
-    if hours.is_empty() { hours.push((0, minutes_per_day)) }
+    if hours.is_empty() {
+      has_days_without_hours = true
+      hours.push((0, minutes_per_day))
+    } else if has_days_without_hours {
+      fail Mistake {
+        message: "\"{text}\" has days with no hours before days with hours: "
+          + "write the days together, as in Mon Wed 08:00-10:00, or write 00:00-24:00 for all day",
+      }
+    }
+
     for word in words[..day_count] {
       weekdays = parse_days(word)
         else fail Mistake { message: "\"{word}\" isn't a day, such as Sat, Mon-Fri or daily" }
