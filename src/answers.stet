@@ -68,8 +68,20 @@ spec fn is_highest(sign: Sign, in_force: [Frozen<Sign>]) -> Bool {
   every other in in_force { sign.rank <= other.rank }
 }
 
+// Signs of equal rank disagree if their rules differ, or if each invites drivers whom the other
+// bans.
+pub spec fn are_at_odds(a: Sign, b: Sign) -> Bool {
+  a.rank == b.rank and (a.rule != b.rule or (invites_banned(a, b) and invites_banned(b, a)))
+}
+
+// The sign excepts a permit whose holders the other one bans.
+spec fn invites_banned(sign: Sign, other: Sign) -> Bool {
+  other.rule is :no_parking
+    and any permit in sign.except_permits { not other.except_permits.has(permit) }
+}
+
 spec fn is_contradicted(sign: Sign, in_force: [Frozen<Sign>]) -> Bool {
-  any other in in_force { other.rank == sign.rank and other.rule != sign.rule }
+  any other in in_force { are_at_odds(sign, other) }
 }
 
 spec fn has_disagreement(in_force: [Frozen<Sign>]) -> Bool {

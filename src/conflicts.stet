@@ -2,7 +2,7 @@
 //
 // The search is for a driver with no permit. A permit only lifts signs, so no other driver can meet
 // a conflict that this one doesn't, as guarantees.stet proves.
-import ./answers { disagree }
+import ./answers { are_at_odds, disagree }
 import ./calendar { Day, Minute, Weekday, minutes_per_day }
 import ./signs { Sign, Span }
 
@@ -177,7 +177,7 @@ spec fn is_shared(hours: Hours, a: Sign, b: Sign, day: Day) -> Bool {
 }
 
 spec fn contradict(a: Sign, b: Sign) -> Bool {
-  a.rank == b.rank and a.rule != b.rule and a.span.from < b.span.to and b.span.from < a.span.to
+  are_at_odds(a, b) and a.span.from < b.span.to and b.span.from < a.span.to
 }
 
 pub spec fn lists_minute(listed: [Hours], day: Day, minute: Int) -> Bool {

@@ -31,6 +31,23 @@ test "signs that agree, or that differ in rank, don't conflict" {
   expect flagged([limit(), Sign { ..ban(), rule: :limited(60) }, Sign { ..ban(), rank: 1 }]) == []
 }
 
+test "two bans conflict just when each excepts a permit that the other doesn't" {
+  (one, other, count) =
+    each(("A B", "B C", 1), ("A", "B C", 1), ("A B", "B A", 0), ("B", "A B C", 0), ("A", "", 0))
+  bans = [one, other].map(permits => {
+    Sign { ..ban(), except_permits: permits.words().map(permit => "{permit}") }
+  })
+
+  expect flagged(bans).size == count and flagged(bans.reversed()).size == count
+}
+
+test "two bans that differ only in their holidays don't conflict" {
+  expect flagged([
+    Sign { ..ban(), except_holidays: :named(["Christmas"]) },
+    Sign { ..ban(), except_holidays: :named(["Labor Day"]) },
+  ]) == []
+}
+
 test "neither a higher sign nor a permit hides a conflict" {
   expect flagged([limit(), Sign { ..ban(), except_permits: ["A"] }, sign("c", 1, :no_parking)])
     == ["ab 50.00-60.00 1:0-24 7:0-24"]

@@ -1,6 +1,6 @@
 // Joins the other modules' claims into rules about one driver, at one place and time on a curb.
 // Nothing here runs.
-import ./answers { Answer, follows_from }
+import ./answers { Answer, are_at_odds, follows_from }
 import ./calendar { Day, Minute }
 import ./conflicts { Conflict, find, is_between, is_real, lists_minute, misses_nothing }
 import ./curbs { Curb, Stretch, has_its_signs, has_its_zones, have_same_items, permit_counts }
@@ -59,11 +59,34 @@ pub proof fn shown_conflict_is_flagged(
   prove every conflict in found { is_real(conflict, week) }
   prove every a in binding {
     every b in binding {
-      if a.rank == b.rank and a.rule != b.rule {
+      if are_at_odds(a, b) {
         any conflict in found { covers(conflict, visit) and is_between(conflict, a, b) }
       }
     }
   }
+}
+
+// Two bans of equal rank that each except a permit that the other doesn't are flagged wherever and
+// whenever both are in force, whether or not those permits are valid there.
+pub proof fn rival_bans_are_flagged(
+  curb: Curb,
+  week: [Day],
+  visit: Visit,
+  a: Frozen<Sign>,
+  b: Frozen<Sign>,
+  found: [Conflict],
+) {
+  require identical(found, find(curb.signs, week)[..])
+  require week.has(visit.day) and curb.signs.has(a) and curb.signs.has(b)
+  require a.rule is :no_parking and b.rule is :no_parking and a.rank == b.rank
+  require any permit in a.except_permits { not b.except_permits.has(permit) }
+  require any permit in b.except_permits { not a.except_permits.has(permit) }
+  require binds(a, curb, visit) and binds(b, curb, visit)
+
+  claim any conflict in found { covers(conflict, visit) and is_between(conflict, a, b) }
+
+  prove misses_nothing(found, curb.signs, week)
+  prove every conflict in found { is_real(conflict, week) }
 }
 
 // A flagged point and minute is never legal parking, unless the driver's permit lifts one of the

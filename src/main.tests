@@ -407,6 +407,10 @@ test "any mix of options matches the model" (town: Town, request: Request) with 
   with_city(() => expect_model(town, request))
 }
 
+test "a town of permit bans matches the model" (town: Town, request: Request) with scenarios {
+  with_city(() => expect_model(town.with_permit_bans(), request))
+}
+
 test "the order of the rows makes no difference to what's printed" (town: Town) with scenarios {
   with_city(() => {
     expect run_in(town, Request {}, backward: true) == run_in(town, Request {})

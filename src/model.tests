@@ -151,6 +151,26 @@ fn ModelSign.row(self, id: Int, times: [Text]) -> Text {
   "{id_text(id)},{@place.cells()},k{@rank},{@wording.written},{when},{permits},{@lift.written}"
 }
 
+// Rival permit signs are rare in a drawn town, so this makes two in three of its signs bans of the
+// middle rank on one curb, which except A and B by turns.
+pub fn Town.with_permit_bans(self) -> Town {
+  var signs = copy @signs
+  for id in 0..signs.size {
+    if id % 3 == 2 { continue }
+    sign = signs[id]
+    signs[id] = ModelSign {
+      ..sign,
+      place: Place { ..sign.place, street: :elm },
+      rank: 2,
+      wording: :ban,
+      excepts_a: sign.excepts_a or id % 3 == 0,
+      excepts_b: sign.excepts_b or id % 3 == 1,
+    }
+  }
+
+  Town { ..self, signs }
+}
+
 // Returns each file's name and text, with the rows in order or backward.
 pub fn Town.files(self, backward: Bool) -> List<(Text, Text)> {
   var holidays: List<Text> = ["date,holiday", "2026-04-01,spring", "2028-01-12,fall"]
@@ -220,7 +240,9 @@ fn Town.is_excused(self, id: Int, street: Street, unit: Int, permits: Str) -> Bo
 }
 
 fn Town.clash(self, a: Int, b: Int) -> Bool {
-  @signs[a].rank == @signs[b].rank and @signs[a].wording != @signs[b].wording
+  pair = [a, b].map(id => (@signs[id].wording, @signs[id].excepts_a, @signs[id].excepts_b))
+  are_rivals = pair.has((:ban, true, false)) and pair.has((:ban, false, true))
+  @signs[a].rank == @signs[b].rank and (@signs[a].wording != @signs[b].wording or are_rivals)
 }
 
 // Returns the verdict, and the signs that say so.
