@@ -1,33 +1,26 @@
 # Notes
 
 ## Open questions for the owner
-1. **Does a higher-ranking sign settle a disagreement below it?** SPEC.md says, with no exception,
-   that such time is flagged and never shown as legal parking, so here it doesn't. Under a higher
-   ban the timetable shows the ban. Under a higher sign that allows parking it shows a conflict.
-   The two signs are flagged in both cases.
-2. **Do signs still disagree for a driver whose permit lifts one of them?** Here they don't. That
-   driver gets the remaining sign's answer, and the two signs are flagged for everyone else.
-3. **Should a permit ever leave its holder worse off?** A lifted sign is treated as if it weren't
-   there. So if "park 2h, except permit A" outranks a ban that doesn't except A, the holder of A
-   gets the ban. That's the safer reading, since nothing says that the permit lifts the ban. A
-   holiday works the same way.
-4. **Do two bans disagree if they except different permits?** Here they don't. Where "permit A only"
-   overlaps "permit B only" at equal rank, only a driver with both may park, and nothing is flagged.
-5. **Should conflicts be looked for beyond the chosen week?** Here they aren't, so a holiday can
-   hide one that's there in every other week, and the tool exits with 0.
+None.
 
 ## Rules that must always hold
 1. Every minute on every stretch has exactly one answer for a given driver.
 2. The order in which the signs were listed makes no difference.
 3. The answer comes from the highest-ranking signs in force, and names them. A conflict names the
-   signs that disagree instead, whatever their rank (question 1).
+   signs that disagree instead, whatever their rank.
 4. An overnight ban goes on past midnight, including from Sunday into Monday.
-5. A permit or a holiday lifts only the signs that say it does, and a permit only inside its zone.
+5. A permit or a holiday lifts only the signs that say it does, and a permit only inside its zone. A
+   lifted sign counts as absent, which may expose a lower ban.
 6. When signs of equal rank disagree, the place, hours and signs are flagged, and that time is never
-   shown as legal parking, except to a driver whose permit lifts one of them (question 2). Nothing
-   else is flagged.
+   shown as legal parking. A higher sign doesn't settle it: under a higher ban the timetable shows
+   the ban, and under any other it shows a conflict. But a driver whose permit lifts one of the two
+   gets the answer of the signs that remain. Nothing else is flagged.
 7. The stretches of a curb cover all of it, and the rules never change within one.
 8. Every line of a file that isn't blank is read as its own row, or the file is refused.
+9. Two bans of equal rank that each except a permit that the other doesn't are flagged wherever and
+   whenever both are in force, whether or not the permits are valid there.
+10. A week's report, and its exit code, cover that week alone. So a holiday can hide a conflict
+    that's there in other weeks.
 
 ## Other rules
 - Times are those on the city's clocks, so every day has 24 hours, even when the clocks change.

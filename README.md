@@ -64,9 +64,14 @@ breaks with spaces in the spreadsheet, or leave that column out, and export it a
    the day they begin:** a ban that began the evening before runs on into a holiday, and one that
    would begin on the holiday's evening is lifted for that whole night.
 2. Of the rest, the highest rank decides. With no sign, parking has no limit.
-3. If any two of the rest have equal rank and different rules, even just different limits, they're
-   flagged and the answer is a conflict. If the highest rank bans parking anyway, the answer is that
-   ban, and the two are still flagged.
+3. If any two of the rest have equal rank and disagree, they're flagged and the answer is a
+   conflict. If the highest rank bans parking anyway, the answer is that ban, and the two are still
+   flagged.
+
+Two signs disagree if their rules differ, even just in their limits. Two bans also disagree if each
+excepts a permit that the other doesn't, as "permit A only" and "permit B only" do, whether or not
+the permits are valid there. Other exceptions make no disagreement: a ban that excepts A agrees with
+one that excepts A and B, or nobody, and so do bans that differ only in their holidays.
 
 ## What's proved, and what's only tested
 The proofs begin once the files have been read, and stop before anything is put into words. They
@@ -87,6 +92,8 @@ hold for any signs, zones, holidays and permits, in every run that finishes.
 - Any two signs of equal rank that disagree in that week are flagged, with just the place and the
   minutes in which both bind a driver with no permit. Nothing else is flagged, and no pair is flagged
   twice, provided that no sign is listed twice.
+- Two bans of equal rank that each except a permit that the other doesn't are flagged wherever and
+  whenever in that week both are in force.
 - If any driver is shown a conflict, each sign in it is flagged there and then. Flagged time is never
   shown as legal parking, except to a driver whose permit lifts one of the two signs.
 - In every minute of a period, the signs noted as lifted are just those that are within their hours,

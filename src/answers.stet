@@ -6,7 +6,17 @@ pub type Verdict = settled(Rule) | conflict
 // `signs` are the ones that say so. There are none if no sign is in force.
 pub data Answer { verdict: Verdict, signs: List<Frozen<Sign>> }
 
-pub fn disagree(a: Sign, b: Sign) -> Bool { a.rank == b.rank and a.rule != b.rule }
+pub fn disagree(a: Sign, b: Sign) -> Bool {
+  a.rank == b.rank and (a.rule != b.rule or are_rival_bans(a, b))
+}
+
+// As "permit A only" and "permit B only" are. It goes by their wording, and not by the zones.
+fn are_rival_bans(a: Sign, b: Sign) -> Bool {
+  a.rule is :no_parking
+    and b.rule is :no_parking
+    and a.except_permits.any(permit => not b.except_permits.has(permit))
+    and b.except_permits.any(permit => not a.except_permits.has(permit))
+}
 
 pub fn decide(in_force: [Frozen<Sign>]) -> Answer {
   // If signs of equal rank disagree, it's never legal to park, whatever else is in force.
