@@ -14,6 +14,7 @@ pub fn disagree(a: Sign, b: Sign) -> Bool {
 fn are_rival_bans(a: Sign, b: Sign) -> Bool {
   a.rule is :no_parking
     and b.rule is :no_parking
+    and a.except_permits != b.except_permits  // This is only for speed.
     and a.except_permits.any(permit => not b.except_permits.has(permit))
     and b.except_permits.any(permit => not a.except_permits.has(permit))
 }
@@ -27,8 +28,12 @@ pub fn decide(in_force: [Frozen<Sign>]) -> Answer {
   best = in_force.min_by(sign => sign.rank)
     else return Answer { verdict: :settled(:unlimited), signs: [] }
   highest = in_force.filter(sign => sign.rank == best.rank)
+  if highest.all(sign => sign.rule is :no_parking) {
+    return Answer { verdict: :settled(:no_parking), signs: highest }
+  }
+
   contradicted = in_force.filter(sign => in_force.any(other => disagree(sign, other)))
-  if contradicted.is_empty() or highest.all(sign => sign.rule is :no_parking) {
+  if contradicted.is_empty() {
     Answer { verdict: :settled(best.rule), signs: highest }
   } else {
     Answer { verdict: :conflict, signs: contradicted }

@@ -37,3 +37,10 @@ awk -v header=$header 'BEGIN{
   for(i=0;i<5000;i++) print "s" i ",curb 0," i "," i+2 ",limit,park " i%2+1 "h,daily,,"
 }' > city/signs.csv
 expect_counts "1 5001 4999"
+
+# 5,000 bans on one curb, each of which overlaps the next and excepts another permit.
+awk -v header=$header 'BEGIN{
+  print header
+  for(i=0;i<5000;i++) print "s" i ",curb 0," i "," i+2 ",limit,no parking,daily,Z" i%999+1 ","
+}' > city/signs.csv
+expect_counts "1 5001 4999"
