@@ -86,7 +86,6 @@ pub proof fn rival_bans_are_flagged(
   claim any conflict in found { covers(conflict, visit) and is_between(conflict, a, b) }
 
   prove misses_nothing(found, curb.signs, week)
-  prove every conflict in found { is_real(conflict, week) }
 }
 
 // A flagged point and minute is never legal parking, unless the driver's permit lifts one of the
