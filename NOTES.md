@@ -21,6 +21,12 @@ None.
    whenever both are in force, whether or not the permits are valid there.
 10. A week's report, and its exit code, cover that week alone. So a holiday can hide a conflict
     that's there in other weeks.
+11. A sign is in force only in hours that begin on a date that its days, season and dates all allow,
+    and then for all of those hours, unless lifted. Outside them it decides nothing, disagrees with
+    nothing and isn't noted as lifted.
+12. Stretches and drivers are the same in every week, whatever the signs' dates.
+13. An audit agrees with the weekly reports: it lists a pair, and counts a date in its range, exactly
+    when that date's week flags the pair on that date.
 
 ## Other rules
 - Times are those on the city's clocks, so every day has 24 hours, even when the clocks change.
@@ -37,13 +43,18 @@ None.
 - A row notes each sign that's lifted during its hours, unless a sign that the row names outranks
   it. If both a permit and a holiday lift it, the note says "permit".
 - Names have to match exactly, apart from spaces around them, in the files and in the options. One
-  that isn't declared, or a curb, kind, sign or needed column that's listed twice, is refused.
-  Headers, days, rules and `all` may be in any case.
+  that isn't declared is refused, even after `--permit` in an audit. So is a curb, kind or sign
+  that's listed twice, or a column that's read. Headers, days, `1st` to `last`, seasons, rules and
+  `all` may be in any case.
 - Blank rows are skipped. Any other row needs as many cells as the header.
 - A line break in a cell is an LF or a CR, and is refused even in a row that's otherwise blank.
 - A point is always a decimal point: a distance of `1.200` is 1.2, and `park 1.30h` is 1h18m.
 - A file that's a link to somewhere outside the folder is refused.
-- Giving `--curb` or `--week` twice is refused.
+- Giving `--curb`, `--week`, `--from` or `--to` twice is refused.
+- A season's month has three letters and its day one or two digits. It's quoted as `Apr 1 to Nov 30`
+  however it was written. `Feb 29 to Feb 29` runs on that day in a leap year.
+- A sign whose days, season and dates never meet is accepted, and is `(not this week)` every week.
+- The calendar begins on 0000-01-01, so no overnight hours run into that morning.
 - Hours that end when they start, and a range of days such as Mon-Mon, are refused as unclear.
 - If a file has mistakes, nothing is printed but the first mistake in each of its rows. Files are
   checked in the order curbs, precedence, zones, holidays, signs, stopping at the first bad one. A
