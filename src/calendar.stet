@@ -10,9 +10,10 @@ pub const weekday_names: List<Text> = ["Mon", "Tue", "Wed", "Thu", "Fri", "Sat",
 
 pub data Holiday { date: time.Date, name: Text }
 
-// A day knows the holidays of the day before, since that day's overnight hours run into it.
+// A day knows the day before, since that day's overnight hours run into it.
 pub data Day {
   date: time.Date,
+  yesterday: time.Date?,  // Only 0000-01-01 has none.
   weekday: Weekday,
   holidays: List<Text>,
   holidays_yesterday: List<Text>,
@@ -36,6 +37,7 @@ pub fn Day.new(date: time.Date, holidays: [Holiday]) -> Day {
 
   Day {
     date,
+    yesterday: date.plus_days(-1),
     weekday: date.weekday(),
     holidays: names_on(holidays, date.day_number()),
     holidays_yesterday: names_on(holidays, date.day_number() - 1),

@@ -1,4 +1,4 @@
-fn date(text: Str) -> time.Date { time.Date.parse(text) else panic("that's a date") }
+import ./samples { date }
 
 test "any of its days chooses a week, even across New Year" {
   week = week_of(date(each("2026-12-28", "2027-01-01", "2027-01-03")), []) else panic("no week")

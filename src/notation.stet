@@ -1,6 +1,7 @@
 // Reads and writes the wording of a sign: its rule, its days and its hours.
 import time
 import ./calendar { Minute, Weekday, minutes_per_day, weekday_names }
+import ./dates { Ordinals, every_week }
 import ./signs { Distance, Minutes, Rule, Window }
 
 // Something that the author of a file has to correct.
@@ -36,12 +37,14 @@ pub fn rule_text(rule: Rule) -> Text {
 
 const word_separators = ascii_set(" ,")
 
-// Reads clauses such as "Mon-Fri 07:00-09:00 16:00-18:00; Sat". Days with no hours mean all day,
-// and have to come last, since "Mon;Wed 08:00-10:00" may be meant to give both days those hours.
+// Reads clauses such as "Mon-Fri 07:00-09:00 16:00-18:00; 1st 3rd Sat". Days with no hours mean all
+// day, and have to come last, since "Mon;Wed 08:00-10:00" may be meant to give both days those
+// hours.
 pub fn parse_when(text: Str) -> List<Window> {
   var windows = List<Window>(), has_days_without_hours = false
   for clause in text.split(';') {
-    words = clause.split_in(word_separators).filter(word => not word.is_empty())
+    all_words = clause.split_in(word_separators).filter(word => not word.is_empty())
+    (ordinals, words) = split_ordinals(all_words)
     day_count = words.find_where(word => word[0].is_digit()) else words.size
     if day_count == 0 {
       fail Mistake {
@@ -64,12 +67,50 @@ pub fn parse_when(text: Str) -> List<Window> {
       weekdays = parse_days(word)
         else fail Mistake { message: "\"{word}\" isn't a day, such as Sat, Mon-Fri or daily" }
       for weekday in weekdays {
-        for (start, end) in hours { windows.push(Window { weekday, start, end }) }
+        for (start, end) in hours { windows.push(Window { weekday, start, end, ordinals }) }
       }
     }
   }
 
   windows
+}
+
+const ordinal_names: List<Text> = ["1st", "2nd", "3rd", "4th", "5th"]
+
+// Returns the ordinals that a clause begins with, and the rest of its words.
+fn split_ordinals(words: [Str]) -> (Ordinals, [Str]) {
+  count = words.find_where(word => not is_ordinal(word)) else words.size
+  rest = words[count..]
+  if rest.first_where(is_ordinal) is some(word) {
+    fail Mistake {
+      message: "\"{word}\" comes after a day or hours: "
+        + "write it first, as in 1st 3rd Tue, or begin another part with a semicolon",
+    }
+  }
+
+  if count == 0 { return (every_week, rest) }
+  if rest.any(word => word.equals_no_case_ascii("daily")) {
+    fail Mistake { message: "\"{words[0]}\" can't go with daily: name the days, as in 1st Tue" }
+  }
+
+  var ordinals = Ordinals { numbered: [false; 5], last: false }
+  for word in words[..count] {
+    if word.equals_no_case_ascii("last") {
+      ordinals.last = true
+    } else {
+      index = ordinal_names.find_where(name => name.equals_no_case_ascii(word))
+        else fail Mistake { message: "\"{word}\" isn't 1st, 2nd, 3rd, 4th, 5th or last" }
+      ordinals.numbered[index] = true
+    }
+  }
+
+  (ordinals, rest)
+}
+
+// This takes in 6th and 2st too, so that they're refused as ordinals and not as hours.
+fn is_ordinal(word: Str) -> Bool {
+  if not word[0].is_digit() { return word.equals_no_case_ascii("last") }
+  ordinal_names.any(name => word.last_bytes(2).equals_no_case_ascii(name[1..]))
 }
 
 // A range may cross the end of the week, as Fri-Mon does.

@@ -73,3 +73,40 @@ test "a day gets the hours written with it, or all day if none come later, or is
     expect parse_when(text) == parts.map(part => hours(part.weekday, part.from else 0, 24))
   }
 }
+
+test "ordinals apply to every day and run of hours in their part, and to no other part" {
+  ordinals = Ordinals { numbered: [true, false, true, false, false], last: true }
+  first_part = [hours(2, 7, 9), hours(2, 16, 18), hours(3, 7, 9), hours(3, 16, 18)]
+  text = each("1st 3rd last Tue Wed", "LAST, 3RD,1St tue-wed", "1st 1st 3rd last Tue Wed")
+  expect parse_when("{text} 07:00-09:00 16:00-18:00; Sat")
+    == first_part.map(window => Window { ..window, ordinals }) + [hours(6, 0, 24)]
+}
+
+expect parse_when("1st 2nd 3rd 4th 5th Tue") == parse_when("Tue")
+
+test "an ordinal that's misplaced or unknown is refused" {
+  misplaced = "comes after a day or hours: "
+    + "write it first, as in 1st 3rd Tue, or begin another part with a semicolon"
+  no_days = "lacks its days: write them first, as in Mon-Fri or daily"
+  (text, quoted, message) = each(
+    ("1st Tue 3rd Thu 09:00-11:00", "3rd", misplaced),
+    ("Tue last", "last", misplaced),
+    ("Tue 09:00-11:00 2nd", "2nd", misplaced),
+    ("1st daily", "1st", "can't go with daily: name the days, as in 1st Tue"),
+    ("last Mon DAILY", "last", "can't go with daily: name the days, as in 1st Tue"),
+    ("1st", "1st", no_days),
+    ("last 09:00-11:00", "last 09:00-11:00", no_days),
+    ("1st; 3rd Tue", "1st; 3rd Tue", no_days),
+    ("6th Tue", "6th", "isn't 1st, 2nd, 3rd, 4th, 5th or last"),
+    ("1st 2st Tue", "2st", "isn't 1st, 2nd, 3rd, 4th, 5th or last"),
+    ("first Tue", "first", "isn't a day, such as Sat, Mon-Fri or daily"),
+  )
+  _ = parse_when(text) catch Mistake(mistake) {
+    expect mistake.message == "\"{quoted}\" {message}"
+    return
+  }
+
+  expect false
+}
+
+expect parse_when("1st Mon; 2nd Wed 08:00-10:00") fails Mistake { .. }

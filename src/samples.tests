@@ -3,14 +3,19 @@ import time
 import ./calendar { Day, Weekday }
 import ./signs { Rule, Sign, Span, Window }
 
+pub fn date(text: Str) -> time.Date { time.Date.parse(text) else panic("that's a date") }
+
 // A day in the week that begins on Monday 2027-01-04.
 pub fn day(
   weekday: Weekday,
   take holidays: List<Text> = [],
   take yesterday: List<Text> = [],
 ) -> Day {
-  date = time.Date.of(2027, 1, 3 + weekday) else panic("that's a date")
-  Day { date, weekday, holidays, holidays_yesterday: yesterday }
+  Day {
+    ..Day(date("2027-01-{(3 + weekday).zero_pad(2)}"), []),
+    holidays,
+    holidays_yesterday: yesterday,
+  }
 }
 
 // Hours past 24 are on the next day.

@@ -1,5 +1,6 @@
 // What a sign says, and when it binds a driver.
 import ./calendar { Day, Holiday, Minute, Weekday, is_true_to_calendar, minutes_per_day }
+import ./dates { Ordinals, every_week }
 
 // A distance along a curb, in whatever unit the city uses.
 pub type Distance = Decimal(2)
@@ -12,9 +13,9 @@ pub fn Span.covers(self, point: Distance) -> Bool { @from <= point < @to }
 pub type Minutes = Int where it >= 1
 pub type Rule = no_parking | limited(Minutes) | unlimited
 
-// One weekly run of a sign's hours. Both times count from the midnight that begins `weekday`, so an
-// overnight window ends after minute 1440.
-pub data Window { weekday: Weekday, start: Minute, end: Int }
+// One run of a sign's hours, on a day of the week. Both times count from the midnight that begins
+// `weekday`, so an overnight window ends after minute 1440.
+pub data Window { weekday: Weekday, start: Minute, end: Int, ordinals: Ordinals = every_week }
   where start < end <= start + minutes_per_day
 
 pub type HolidayException = every_holiday | named(List<Text>)
@@ -32,11 +33,14 @@ pub data Sign {
 }
 
 fn Window.begins_today_and_covers(self, day: Day, minute: Minute) -> Bool {
-  @weekday == day.weekday and @start <= minute < @end
+  @weekday == day.weekday and @start <= minute < @end and @ordinals.allow(day.date)
 }
 
 fn Window.began_yesterday_and_covers(self, day: Day, minute: Minute) -> Bool {
-  @weekday == day.weekday_yesterday() and minute + minutes_per_day < @end
+  @weekday == day.weekday_yesterday()
+    and minute + minutes_per_day < @end
+    and day.yesterday is some(date)
+    and @ordinals.allow(date)
 }
 
 fn Sign.excepts_a_holiday(self, holidays: [Text]) -> Bool {

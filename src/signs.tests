@@ -1,4 +1,4 @@
-import ./samples { day, hours, sign }
+import ./samples { date, day, hours, sign }
 
 fn night_ban(weekday: Weekday, take except_holidays: HolidayException = :named([])) -> Sign {
   Sign { ..sign("N", 1, :no_parking), windows: [hours(weekday, 22, 30)], except_holidays }
@@ -34,4 +34,17 @@ test "a permit lifts only a sign that names it" {
   ban = Sign { ..sign("P", 1, :no_parking), except_permits: ["A"] }
   expect ban.is_in_force(["B"], day(3), 0)
   expect not ban.is_in_force(["B", "A"], day(3), 0)
+}
+
+fn is_in_force_on(ban: Sign, text: Str, hour: Int) -> Bool {
+  ban.is_in_force([], Day(date(text), []), hour * 60)
+}
+
+test "a night is counted in the month and the week in which it begins" {
+  ordinals = Ordinals { numbered: [false; 5], last: true }
+  ban = Sign { ..night_ban(7), windows: [Window { ..hours(7, 22, 30), ordinals }] }
+  expect is_in_force_on(ban, "2027-02-28", 23) and is_in_force_on(ban, "2027-03-01", 5)
+
+  // That's the last Monday, but the Sunday before it wasn't the last Sunday.
+  expect not is_in_force_on(ban, "2027-02-21", 23) and not is_in_force_on(ban, "2027-02-22", 5)
 }
