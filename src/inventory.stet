@@ -3,7 +3,8 @@
 import time
 import ./calendar { Holiday }
 import ./curbs { Curb, ZonePart }
-import ./notation { Mistake, distance_text, parse_rule, parse_when }
+import ./dates { Dates }
+import ./notation { Mistake, distance_text, parse_rule, parse_season, parse_when }
 import ./sheets { Row, each_row }
 import ./signs { Distance, HolidayException, Sign, Span }
 
@@ -100,8 +101,7 @@ fn add_citywide_zones(edit curb: Curb, citywide: Set<Text>) {
 fn read_holidays(text: Str) -> List<Holiday> {
   var holidays = Set<Holiday>()
   each_row("holidays.csv", text, ["date", "holiday"], row => {
-    date = time.Date.parse(row.required("date"))
-      else fail Mistake { message: "\"{row.cell("date")}\" isn't a date, such as 2027-01-18" }
+    date = parse_date(row.required("date"))
     name = read_listable_name(row, "holiday")
     if name.equals_no_case_ascii(every_holiday) {
       fail Mistake { message: "all can't name a holiday, as it means every holiday" }
@@ -121,27 +121,52 @@ fn read_signs(text: Str, declared: Declared, edit curbs: Map<Text, Curb>) {
   columns = [
     "id", "curb", "from", "to", "kind", "rule", "when", "except_permits", "except_holidays",
   ]
-  each_row("signs.csv", text, columns, row => {
-    id = row.required("id")
-    if ids.has(id) { fail listed_twice("sign", id) }
-    ids.add(id)
-    curb_name = row.required("curb")
-    edit curb = curbs.get(curb_name) else fail undeclared("curb", curb_name, "curbs.csv")
-    kind = row.required("kind")
-    sign = Sign {
-      id,
-      span: read_span(row, curb.span),
-      kind,
-      rank: declared.ranks.get(kind) else fail undeclared("kind", kind, "precedence.csv"),
-      rule: parse_rule(row.required("rule")),
-      when: row.cell("when"),
-      windows: parse_when(row.required("when")),
-      except_permits: read_except_permits(row, declared.permits),
-      except_holidays: read_except_holidays(row, declared.holiday_names),
-    }
+  each_row(
+    "signs.csv",
+    text,
+    columns,
+    row => {
+      id = row.required("id")
+      if ids.has(id) { fail listed_twice("sign", id) }
+      ids.add(id)
+      curb_name = row.required("curb")
+      edit curb = curbs.get(curb_name) else fail undeclared("curb", curb_name, "curbs.csv")
+      kind = row.required("kind")
+      sign = Sign {
+        id,
+        span: read_span(row, curb.span),
+        kind,
+        rank: declared.ranks.get(kind) else fail undeclared("kind", kind, "precedence.csv"),
+        rule: parse_rule(row.required("rule")),
+        when: row.cell("when"),
+        windows: parse_when(row.required("when")),
+        dates: read_dates(row),
+        except_permits: read_except_permits(row, declared.permits),
+        except_holidays: read_except_holidays(row, declared.holiday_names),
+      }
 
-    curb.signs.push(Frozen.of(sign))
-  })
+      curb.signs.push(Frozen.of(sign))
+    },
+    optional: ["season", "first_date", "last_date"],
+  )
+}
+
+fn read_dates(row: Row) -> Dates {
+  dates = Dates {
+    season: row.optional("season").map(text => parse_season(text)),
+    first: row.optional("first_date").map(text => parse_date(text)),
+    last: row.optional("last_date").map(text => parse_date(text)),
+  }
+
+  if dates.first is some(first) and dates.last is some(last) and last < first {
+    fail Mistake { message: "last_date is before first_date" }
+  }
+
+  dates
+}
+
+fn parse_date(text: Str) -> time.Date {
+  time.Date.parse(text) else fail Mistake { message: "\"{text}\" isn't a date, such as 2027-01-18" }
 }
 
 fn read_except_permits(row: Row, permits: Set<Text>) -> List<Text> {

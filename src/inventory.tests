@@ -1,3 +1,5 @@
+import ./samples { date }
+
 fn sample() -> Files {
   Files {
     curbs: "curb,length\nOak,50\nElm,100\n",
@@ -68,6 +70,38 @@ test "a sign with a mistake is refused" {
     ("X,Elm,0,9,limit,park,daily,,Xmas", `holiday "Xmas" isn't in holidays.csv`),
   )
   expect mistakes(Files { ..sample(), signs: sample().signs + row }) == "signs.csv:4: {message}"
+}
+
+fn with_dates(columns: Str, cells: Str) -> Files {
+  signs = "{sample().signs.lines()[0]},{columns}\nS1,Elm,0,9,limit,park,daily,,,{cells}\n"
+  Files { ..sample(), signs }
+}
+
+test "a missing column or a blank cell sets no limit on a sign's dates" {
+  day = date("2027-03-08")
+  (columns, cells, dates) = each(
+    ("season,first_date,last_date", ", ,", Dates {}),
+    ("Last_Date", "2027-03-08", Dates { last: day }),
+    ("last_date,first_date", ",2027-03-08", Dates { first: day }),
+    ("first_date,last_date", "2027-03-08,2027-03-08", Dates { first: day, last: day }),
+    ("SEASON", " dec 1 to mar 31 ", Dates { season: parse_season("Dec 1 to Mar 31") }),
+  )
+  expect load(with_dates(columns, cells)).curbs[0].signs[0].dates == dates
+}
+
+test "a mistake in a sign's dates is refused" {
+  (cells, message) = each(
+    ("winter,,", `"winter" isn't a season, such as Apr 1 to Nov 30`),
+    ("Apr 1 to Nov 31,,", `"Nov 31" isn't a day of the year, such as Apr 1`),
+    (",2027-02-29,", `"2027-02-29" isn't a date, such as 2027-01-18`),
+    (",,2027-3-8", `"2027-3-8" isn't a date, such as 2027-01-18`),
+    (",2027-03-08,2027-03-07", "last_date is before first_date"),
+  )
+  expect mistakes(with_dates("season,first_date,last_date", cells)) == "signs.csv:2: {message}"
+}
+
+test "an optional column that's given twice is refused, so that neither is ignored" {
+  expect mistakes(with_dates("season,Season", ",")) == "signs.csv:1: two columns have the same name"
 }
 
 test "a curb has one name and a length" {

@@ -23,12 +23,9 @@ fn with_elm(scene: fn()) {
   })
 }
 
-fn write_signs(rows: [Str], has_notes: Bool = false) {
+fn write_signs(rows: [Str], more_columns: Str = "") {
   header = "id,curb,from,to,kind,rule,when,except_permits,except_holidays"
-  write_file(
-    "city/signs.csv",
-    "{header}{if has_notes { ",notes" } else { "" }}\n{rows.join("\n")}\n",
-  )
+  write_file("city/signs.csv", "{header}{more_columns}\n{rows.join("\n")}\n")
 }
 
 fn refusal(message: Str) -> CommandResult {
@@ -306,7 +303,7 @@ test "two ditto marks are refused, and don't swallow the ban between them" with 
         `S2,Elm,0,50,resident,no parking,Thu 09:00-11:00,,,"`,
         `S3,Elm,0,20,fire,no parking,daily,,,"`,
       ],
-      has_notes: true,
+      more_columns: ",notes",
     )
     expect run_command("city --week 2027-01-12") == refusal("signs.csv:3: {line_break}")
   })
@@ -325,7 +322,7 @@ test "a real note of two lines is refused too" with scenarios {
 
 test "a quoted note on one line may have commas and doubled quotes" with scenarios {
   with_elm(() => {
-    write_signs([`S1,Elm,0,100,fire,no parking,daily,,,"bent, 12"" plate"`], has_notes: true)
+    write_signs([`S1,Elm,0,100,fire,no parking,daily,,,"bent, 12"" plate"`], more_columns: ",notes")
     expect run_command("city --week 2027-01-12") == CommandResult {
       stdout: """
         Week of Mon 2027-01-11 to Sun 2027-01-17
@@ -375,6 +372,108 @@ test "days with no hours are all day if no later part has hours" with scenarios 
 
         """,
     }
+  })
+}
+
+// Elm again, with no holidays, and the kinds of sign that follow the calendar.
+fn with_calendar_city(scene: fn()) {
+  with_elm(() => {
+    write_file(
+      "city/precedence.csv",
+      "kind,rank\ntemporary,1\ncleaning,2\novernight,2\nloading,2\nlimit,3\n",
+    )
+    write_file("city/zones.csv", "zone,curb,from,to\nA,Elm,0,100\nB,*,,\n")
+    write_file("city/holidays.csv", "date,holiday\n")
+    scene()
+  })
+}
+
+test "a winter ban runs on from its last evening, and isn't lifted after that" with scenarios {
+  with_calendar_city(() => {
+    write_file("city/holidays.csv", "date,holiday\n2027-04-02,Founders Day\n")
+    write_signs(
+      ["W1,Elm,0,100,overnight,no parking,daily 22:00-06:00,A,all,Dec 1 to Mar 31"],
+      more_columns: ",season",
+    )
+    expect run_command("city --week 2027-03-31") == CommandResult {
+      stdout: """
+        Week of Mon 2027-03-29 to Sun 2027-04-04
+        Holiday on Fri 2027-04-02: Founders Day
+
+        Elm, 0 to 100
+          W1 (overnight, rank 2): no parking, daily 22:00-06:00, Dec 1 to Mar 31, except permit A, holidays
+          Without permit A:
+            Mon-Wed  00:00-06:00  no parking      W1
+                     06:00-22:00  park, no limit  no sign
+                     22:00-24:00  no parking      W1
+            Thu      00:00-06:00  no parking      W1
+                     06:00-24:00  park, no limit  no sign
+            Fri-Sun  00:00-24:00  park, no limit  no sign
+          With permit A:
+            Mon-Wed  00:00-06:00  park, no limit  no sign (permit lifts W1)
+                     06:00-22:00  park, no limit  no sign
+                     22:00-24:00  park, no limit  no sign (permit lifts W1)
+            Thu      00:00-06:00  park, no limit  no sign (permit lifts W1)
+                     06:00-24:00  park, no limit  no sign
+            Fri-Sun  00:00-24:00  park, no limit  no sign
+
+        No conflicts this week.
+
+        """,
+    }
+  })
+}
+
+test "overnight hours belong to the date on which they begin" with scenarios {
+  with_calendar_city(() => {
+    write_file("city/holidays.csv", "date,holiday\n2027-03-01,Founders Day\n")
+    write_signs(
+      [
+        "N1,Elm,0,100,overnight,no parking,last Sun 22:00-06:00,,all,,2027-02-28",
+        "T1,Elm,0,100,temporary,no parking,daily 20:00-05:00,,,2027-03-04,2027-03-05",
+      ],
+      more_columns: ",first_date,last_date",
+    )
+    expect run_command("city --week 2027-03-01") == CommandResult {
+      stdout: """
+        Week of Mon 2027-03-01 to Sun 2027-03-07
+        Holiday on Mon 2027-03-01: Founders Day
+
+        Elm, 0 to 100
+          N1 (overnight, rank 2): no parking, last Sun 22:00-06:00, until 2027-02-28, except holidays
+          T1 (temporary, rank 1): no parking, daily 20:00-05:00, from 2027-03-04, until 2027-03-05
+          Every driver:
+            Mon          00:00-06:00  no parking      N1
+                         06:00-24:00  park, no limit  no sign
+            Tue-Wed,Sun  00:00-24:00  park, no limit  no sign
+            Thu          00:00-20:00  park, no limit  no sign
+                         20:00-24:00  no parking      T1
+            Fri          00:00-05:00  no parking      T1
+                         05:00-20:00  park, no limit  no sign
+                         20:00-24:00  no parking      T1
+            Sat          00:00-05:00  no parking      T1
+                         05:00-24:00  park, no limit  no sign
+
+        No conflicts this week.
+
+        """,
+    }
+  })
+}
+
+test "an ordinal after a day is refused" with scenarios {
+  with_calendar_city(() => {
+    write_signs(
+      [
+        "C1,Elm,0,100,cleaning,no parking,1st 3rd Tue 09:00-11:00,,,,,",
+        "C2,Elm,0,100,cleaning,no parking,1st Tue 3rd Thu 09:00-11:00,,,,,",
+      ],
+      more_columns: ",season,first_date,last_date",
+    )
+    expect run_command("city --week 2027-03-08") == refusal(
+      `signs.csv:3: "3rd" comes after a day or hours: `
+        + "write it first, as in 1st 3rd Tue, or begin another part with a semicolon"
+    )
   })
 }
 

@@ -1,7 +1,7 @@
-// Reads and writes the wording of a sign: its rule, its days and its hours.
+// Reads and writes the wording of a sign: its rule, its days, its hours and its season.
 import time
 import ./calendar { Minute, Weekday, minutes_per_day, weekday_names }
-import ./dates { Ordinals, every_week }
+import ./dates { MonthDay, Ordinals, Season, every_week }
 import ./signs { Distance, Minutes, Rule, Window }
 
 // Something that the author of a file has to correct.
@@ -155,6 +155,34 @@ fn parse_clock(text: Str) -> Int? {
   minute = try minute_text.parse_digits(10)
   if minute > 59 or hour > 24 or (hour == 24 and minute > 0) { return none }
   hour * 60 + minute
+}
+
+pub fn parse_season(text: Str) -> Season {
+  words = text.words().list()
+  if words.size != 5 or not words[2].equals_no_case_ascii("to") {
+    fail Mistake { message: "\"{text}\" isn't a season, such as Apr 1 to Nov 30" }
+  }
+
+  Season { from: parse_month_day(words[0], words[1]), to: parse_month_day(words[3], words[4]) }
+}
+
+const leap_year = 2000
+
+fn parse_month_day(month: Str, day: Str) -> MonthDay {
+  if time.month_names.find_where(name => name[..3].equals_no_case_ascii(month)) is some(index)
+      and day.size <= 2
+      and day.parse_digits(10) is some(number)
+      and time.Date.of(leap_year, index + 1, number) is some(date) {
+    return MonthDay { month: date.month, day: date.day }
+  }
+
+  fail Mistake { message: "\"{month} {day}\" isn't a day of the year, such as Apr 1" }
+}
+
+pub fn season_text(season: Season) -> Text {
+  [season.from, season.to]
+    .map(end => "{time.month_names[end.month - 1][..3]} {end.day}")
+    .join(" to ")
 }
 
 pub fn hours_text(start: Int, end: Int) -> Text { "{clock_text(start)}-{clock_text(end)}" }

@@ -110,3 +110,36 @@ test "an ordinal that's misplaced or unknown is refused" {
 }
 
 expect parse_when("1st Mon; 2nd Wed 08:00-10:00") fails Mistake { .. }
+
+expect season_text(parse_season("APR  01 To nov 30")) == "Apr 1 to Nov 30"
+
+test "a season may begin or end on any day that exists, and reads back as it's written" {
+  names = ["Jan", "Feb", "Mar", "Apr", "May", "Jun", "Jul", "Aug", "Sep", "Oct", "Nov", "Dec"]
+  for index, length in [31, 29, 31, 30, 31, 30, 31, 31, 30, 31, 30, 31] {
+    for day in 0..=32 {
+      for text in ["{names[index]} {day} to Jul 4", "Jul 4 to {names[index]} {day}"] {
+        if 1 <= day <= length {
+          expect season_text(parse_season(text)) == text
+        } else {
+          expect parse_season(text) fails Mistake { .. }
+        }
+      }
+    }
+  }
+}
+
+test "a season in any other form is refused" {
+  text = each(
+    "Apr 1",
+    "Apr to Nov",
+    "April 1 to Nov 30",
+    "1 Apr to 30 Nov",
+    "Apr 1 - Nov 30",
+    "Apr 1st to Nov 30",
+    "Apr +1 to Nov 30",
+    "Apr 001 to Nov 30",
+    "Apr 1 to Nov 30 2027",
+    "Apr 1 to May 1; Sep 1 to Nov 30",
+  )
+  expect parse_season(text) fails Mistake { .. }
+}

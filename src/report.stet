@@ -4,7 +4,7 @@ import ./answers { Verdict }
 import ./calendar { Day, Weekday }
 import ./conflicts { Conflict }
 import ./curbs { Posting, Stretch }
-import ./notation { days_text, distance_text, hours_text, rule_text }
+import ./notation { days_text, distance_text, hours_text, rule_text, season_text }
 import ./signs { Sign, Span }
 import ./timetable { Period, periods_for }
 
@@ -74,8 +74,12 @@ fn sign_text(sign: Sign, valid_permits: [Text]) -> Text {
     :named(names) => exceptions.extend(names)
   }
 
+  var when = copy sign.when
+  if sign.dates.season is some(season) { when.add(", {season_text(season)}") }
+  if sign.dates.first is some(date) { when.add(", from {date}") }
+  if sign.dates.last is some(date) { when.add(", until {date}") }
   except = if exceptions.is_empty() { "" } else { ", except {exceptions.join(", ")}" }
-  "{sign.id} ({sign.kind}, rank {sign.rank}): {rule_text(sign.rule)}, {sign.when}{except}"
+  "{sign.id} ({sign.kind}, rank {sign.rank}): {rule_text(sign.rule)}, {when}{except}"
 }
 
 fn week_text(driver: Str, posting: Posting, held: [Text], week: [Day]) -> Text {

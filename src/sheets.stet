@@ -13,14 +13,20 @@ const line_break_message =
   `a cell has a line break, but a row has to be one line: a stray " may be the cause`
 
 // Passes each row that isn't blank to `accept`, with just the given columns. It goes on past a row
-// with a mistake, so that one run reports them all.
-pub fn each_row(file: Str, text: Str, columns: [Str], accept: fn(Row) fails Mistake) {
+// with a mistake, so that one run reports them all. The header may lack the `optional` columns.
+pub fn each_row(
+  file: Str,
+  text: Str,
+  columns: [Str],
+  accept: fn(Row) fails Mistake,
+  optional: [Str] = [],
+) {
   var messages = List<Text>()
 
   // A named_reader would stop at a row of the wrong length, even a blank one.
   var reader = csv.reader(text, ',')
   {
-    header = read_header(file, edit reader, columns)
+    header = read_header(file, edit reader, columns, optional)
     while next_filled_row(edit reader) {
       accept(read_row(reader.row, header)) catch Mistake(mistake) {
         messages.push("{file}:{reader.line}: {mistake.message}")
@@ -49,7 +55,7 @@ fn has_line_break(row: [Text]) -> Bool { row.any(cell => cell.has('\n') or cell.
 // `positions` has only the columns that are read.
 type Header { width: Int, positions: Map<Text, Int> }
 
-fn read_header(file: Str, edit reader: csv.Reader, columns: [Str]) -> Header {
+fn read_header(file: Str, edit reader: csv.Reader, columns: [Str], optional: [Str]) -> Header {
   var names = List<Text>(), line = 1
   if next_filled_row(edit reader) {
     names = reader.row.map(name => unicode.trim(name).lower_ascii())
@@ -62,6 +68,10 @@ fn read_header(file: Str, edit reader: csv.Reader, columns: [Str]) -> Header {
   var positions = Map<Text, Int>(), missing = List<Text>()
   for column in columns {
     if names.find(column) is some(at) { positions[column] = at } else { missing.push(column) }
+  }
+
+  for column in optional {
+    if names.find(column) is some(at) { positions[column] = at }
   }
 
   if not missing.is_empty() {
@@ -98,6 +108,12 @@ fn read_row(row: [Text], header: Header) -> Row {
 
 pub fn Row.cell(self, column: Str) -> Str {
   @cells.get(column) else panic("each_row was given this column")
+}
+
+// Returns none if the cell is blank, or the file has no such column.
+pub fn Row.optional(self, column: Str) -> Str? {
+  text = try @cells.get(column)
+  if text.is_empty() { none } else { text }
 }
 
 pub fn Row.required(self, column: Str) -> Str {

@@ -1,6 +1,6 @@
 // What a sign says, and when it binds a driver.
 import ./calendar { Day, Holiday, Minute, Weekday, is_true_to_calendar, minutes_per_day }
-import ./dates { Ordinals, every_week }
+import ./dates { Dates, Ordinals, every_week }
 
 // A distance along a curb, in whatever unit the city uses.
 pub type Distance = Decimal(2)
@@ -28,19 +28,28 @@ pub data Sign {
   rule: Rule,
   when: Text,  // the days and hours as they were written
   windows: List<Window>,
+  dates: Dates = Dates {},
   except_permits: List<Text> = [],
   except_holidays: HolidayException = :named([]),
 }
 
-fn Window.begins_today_and_covers(self, day: Day, minute: Minute) -> Bool {
-  @weekday == day.weekday and @start <= minute < @end and @ordinals.allow(day.date)
+fn Window.begins_today(self, dates: Dates, day: Day) -> Bool {
+  @weekday == day.weekday and @ordinals.allow(day.date) and dates.allow(day.date)
 }
 
-fn Window.began_yesterday_and_covers(self, day: Day, minute: Minute) -> Bool {
+fn Window.began_yesterday(self, dates: Dates, day: Day) -> Bool {
   @weekday == day.weekday_yesterday()
-    and minute + minutes_per_day < @end
     and day.yesterday is some(date)
     and @ordinals.allow(date)
+    and dates.allow(date)
+}
+
+fn Window.begins_today_and_covers(self, dates: Dates, day: Day, minute: Minute) -> Bool {
+  @start <= minute < @end and @begins_today(dates, day)
+}
+
+fn Window.began_yesterday_and_covers(self, dates: Dates, day: Day, minute: Minute) -> Bool {
+  minute + minutes_per_day < @end and @began_yesterday(dates, day)
 }
 
 fn Sign.excepts_a_holiday(self, holidays: [Text]) -> Bool {
@@ -62,12 +71,13 @@ pub fn Sign.is_scheduled(self, day: Day, minute: Minute) -> Bool {
   }
 
   @windows.any(window => {
-    window.begins_today_and_covers(day, minute) or window.began_yesterday_and_covers(day, minute)
+    window.begins_today_and_covers(@dates, day, minute)
+      or window.began_yesterday_and_covers(@dates, day, minute)
   })
 }
 
 // Whether the sign binds a driver who has these permits. A window belongs to the day on which it
-// begins, so a holiday lifts it whole or not at all.
+// begins, so the calendar allows it, and a holiday lifts it, whole or not at all.
 pub fn Sign.is_in_force(self, permits: [Text], day: Day, minute: Minute) -> Bool {
   claim result
     == (not names_permit(self, permits) and any window in @windows {
@@ -83,8 +93,8 @@ pub fn Sign.is_in_force(self, permits: [Text], day: Day, minute: Minute) -> Bool
   }
 
   not @excepts_a_permit(permits) and @windows.any(window => {
-    (window.begins_today_and_covers(day, minute) and not @excepts_a_holiday(day.holidays))
-      or (window.began_yesterday_and_covers(day, minute)
+    (window.begins_today_and_covers(@dates, day, minute) and not @excepts_a_holiday(day.holidays))
+      or (window.began_yesterday_and_covers(@dates, day, minute)
         and not @excepts_a_holiday(day.holidays_yesterday))
   })
 }

@@ -48,3 +48,14 @@ test "a night is counted in the month and the week in which it begins" {
   // That's the last Monday, but the Sunday before it wasn't the last Sunday.
   expect not is_in_force_on(ban, "2027-02-21", 23) and not is_in_force_on(ban, "2027-02-22", 5)
 }
+
+test "a ban runs on from its last evening, and doesn't reach into its first morning" {
+  ban = Sign {
+    ..night_ban(1),
+    windows: [hours(1, 22, 30), hours(2, 22, 30)],
+    dates: Dates { first: date("2027-03-02"), last: date("2027-03-08") },
+  }
+
+  expect not is_in_force_on(ban, "2027-03-02", 5) and is_in_force_on(ban, "2027-03-02", 22)
+  expect is_in_force_on(ban, "2027-03-09", 5) and not is_in_force_on(ban, "2027-03-09", 22)
+}
