@@ -388,6 +388,80 @@ fn with_calendar_city(scene: fn()) {
   })
 }
 
+test "ordinals pick a month's days, and a sign with no hours this week says so" with scenarios {
+  with_calendar_city(() => {
+    write_signs(
+      [
+        "C1,Elm,0,100,cleaning,no parking,1st 3rd Mon Tue 09:00-11:00; Fri 09:00-10:00,,,Apr 1 to Nov 30,,",
+        "C2,Elm,0,100,cleaning,no parking,2nd 4th Thu 09:00-11:00,,all,Apr 1 to Nov 30,,",
+        "C3,Elm,0,100,cleaning,no parking,5th Mon Wed 13:00-14:00,,,,,",
+        "T1,Elm,60,100,temporary,park 30m,daily,,,,2027-03-08,2027-03-19",
+      ],
+      more_columns: ",season,first_date,last_date",
+    )
+    expect run_command("city --week 2027-06-01") == CommandResult {
+      stdout: """
+        Week of Mon 2027-05-31 to Sun 2027-06-06
+
+        Elm, 0 to 60
+          C1 (cleaning, rank 2): no parking, 1st 3rd Mon Tue 09:00-11:00; Fri 09:00-10:00, Apr 1 to Nov 30
+          C2 (cleaning, rank 2): no parking, 2nd 4th Thu 09:00-11:00, Apr 1 to Nov 30, except holidays (not this week)
+          C3 (cleaning, rank 2): no parking, 5th Mon Wed 13:00-14:00
+          Every driver:
+            Mon              00:00-13:00  park, no limit  no sign
+                             13:00-14:00  no parking      C3
+                             14:00-24:00  park, no limit  no sign
+            Tue              00:00-09:00  park, no limit  no sign
+                             09:00-11:00  no parking      C1
+                             11:00-24:00  park, no limit  no sign
+            Wed-Thu,Sat-Sun  00:00-24:00  park, no limit  no sign
+            Fri              00:00-09:00  park, no limit  no sign
+                             09:00-10:00  no parking      C1
+                             10:00-24:00  park, no limit  no sign
+
+        Elm, 60 to 100
+          C1 (cleaning, rank 2): no parking, 1st 3rd Mon Tue 09:00-11:00; Fri 09:00-10:00, Apr 1 to Nov 30
+          C2 (cleaning, rank 2): no parking, 2nd 4th Thu 09:00-11:00, Apr 1 to Nov 30, except holidays (not this week)
+          C3 (cleaning, rank 2): no parking, 5th Mon Wed 13:00-14:00
+          T1 (temporary, rank 1): park 30m, daily, from 2027-03-08, until 2027-03-19 (not this week)
+          Every driver:
+            Mon              00:00-13:00  park, no limit  no sign
+                             13:00-14:00  no parking      C3
+                             14:00-24:00  park, no limit  no sign
+            Tue              00:00-09:00  park, no limit  no sign
+                             09:00-11:00  no parking      C1
+                             11:00-24:00  park, no limit  no sign
+            Wed-Thu,Sat-Sun  00:00-24:00  park, no limit  no sign
+            Fri              00:00-09:00  park, no limit  no sign
+                             09:00-10:00  no parking      C1
+                             10:00-24:00  park, no limit  no sign
+
+        No conflicts this week.
+
+        """,
+    }
+  })
+}
+
+test "not this week goes by a sign's hours, before any exception" with scenarios {
+  with_calendar_city(() => {
+    write_file("city/holidays.csv", "date,holiday\n2027-02-28,Fair\n")
+    write_signs(
+      [
+        "S1,Elm,0,100,limit,park,Sun 22:00-00:00,,,2027-02-28",
+        "S2,Elm,0,100,limit,park,Sun 22:00-00:01,A,all,2027-02-28",
+        "S3,Elm,0,100,limit,park,Tue,,,2027-03-01",
+      ],
+      more_columns: ",last_date",
+    )
+    expect run_command("city --week 2027-03-01 --permit A").stdout.lines()[4..7] == [
+      "  S1 (limit, rank 3): park, no limit, Sun 22:00-00:00, until 2027-02-28 (not this week)",
+      "  S2 (limit, rank 3): park, no limit, Sun 22:00-00:01, until 2027-02-28, except permit A, holidays",
+      "  S3 (limit, rank 3): park, no limit, Tue, until 2027-03-01 (not this week)",
+    ]
+  })
+}
+
 test "a winter ban runs on from its last evening, and isn't lifted after that" with scenarios {
   with_calendar_city(() => {
     write_file("city/holidays.csv", "date,holiday\n2027-04-02,Founders Day\n")

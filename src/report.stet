@@ -25,7 +25,10 @@ pub fn stretch_text(curb: Str, stretch: Stretch, week: [Day], permits: [Text]) -
   posting = stretch.posting
   zones = posting.zones
   var text = "\n{place_text(curb, stretch.span)}\n"
-  for sign in posting.signs { text.add("  {sign_text(sign, zones)}\n") }
+  for sign in posting.signs {
+    remark = if week.any(day => sign.has_hours_on(day)) { "" } else { " (not this week)" }
+    text.add("  {sign_text(sign, zones)}{remark}\n")
+  }
 
   if not permits.is_empty() {
     text.add(week_text("With permit {permits.join(" and ")}", posting, permits, week))

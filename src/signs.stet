@@ -76,6 +76,13 @@ pub fn Sign.is_scheduled(self, day: Day, minute: Minute) -> Bool {
   })
 }
 
+// Whether any minute of the day is within the sign's hours, before any exception.
+pub fn Sign.has_hours_on(self, day: Day) -> Bool {
+  @windows.any(window => {
+    window.begins_today(@dates, day) or window.began_yesterday_and_covers(@dates, day, 0)
+  })
+}
+
 // Whether the sign binds a driver who has these permits. A window belongs to the day on which it
 // begins, so the calendar allows it, and a holiday lifts it, whole or not at all.
 pub fn Sign.is_in_force(self, permits: [Text], day: Day, minute: Minute) -> Bool {
