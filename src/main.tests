@@ -561,7 +561,7 @@ test "a reader that goes away ends the tool with 141" with scenarios {
 
 fn run_in(town: Town, request: Request, backward: Bool = false) -> CommandResult {
   for (name, text) in town.files(backward) { write_file("city/{name}", text) }
-  run_command("city {request.options()}")
+  run_command("city {request.options(town)}")
 }
 
 fn expect_model(town: Town, request: Request) {
@@ -571,21 +571,30 @@ fn expect_model(town: Town, request: Request) {
 
 test "every answer and every flag matches the model" (town: Town) with scenarios {
   with_city(() => {
-    expect_model(town, Request {})
-    expect_model(town, Request { holds_a: true, holds_b: true })
+    expect_model(town.undated(), Request {})
+    expect_model(town.undated(), Request { holds_a: true, holds_b: true })
   })
 }
 
 test "any mix of options matches the model" (town: Town, request: Request) with scenarios {
-  with_city(() => expect_model(town, request))
+  with_city(() => expect_model(town.undated(), request))
 }
 
 test "a town of permit bans matches the model" (town: Town, request: Request) with scenarios {
-  with_city(() => expect_model(town.with_permit_bans(), request))
+  with_city(() => expect_model(town.undated().with_permit_bans(), request))
+}
+
+test "a town of calendar signs matches the model" (town: Town, request: Request) with scenarios {
+  with_city(() => {
+    expect_model(town, request)
+    expect_model(town.with_permit_bans(), Request {})
+  })
 }
 
 test "the order of the rows makes no difference to what's printed" (town: Town) with scenarios {
   with_city(() => {
-    expect run_in(town, Request {}, backward: true) == run_in(town, Request {})
+    for listed in [town.undated(), town] {
+      expect run_in(listed, Request {}, backward: true) == run_in(listed, Request {})
+    }
   })
 }

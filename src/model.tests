@@ -1,5 +1,7 @@
 // A slow model of the rules, which shares nothing with the program. Its city has two curbs of four
 // units, and its day has six slots of uneven lengths. Day 0 is the Sunday before the week.
+import ./model_dates { Limits, Nth, Week, no_limits }
+
 type Unit = Int where 0 <= it <= 3
 type Slot = Int where 0 <= it <= 5
 type DayOfWeek = Int where 0 <= it <= 6
@@ -37,7 +39,8 @@ type Days = daily | range(DayOfWeek, DayOfWeek) | two(DayOfWeek, DayOfWeek)
 data Run { first: Slot, last: Slot, writes_24: Bool }
 
 type Runs = List<Run> where it.size <= 2  // All day, if there are none.
-data Clause { days: Days, runs: Runs }
+type Nths = List<Nth> where it.size <= 3  // Every week, if there are none.
+data Clause { nths: Nths, days: Days, runs: Runs }
 type Clauses = List<Clause> where 1 <= it.size <= 3
 
 data ModelSign {
@@ -45,6 +48,7 @@ data ModelSign {
   rank: Rank,
   wording: Wording,
   clauses: Clauses,
+  limits: Limits,
   excepts_a: Bool,
   excepts_b: Bool,
   lift: Lift,
@@ -57,6 +61,7 @@ type Places = List<Place> where 1 <= it.size <= 3
 pub data Town {
   signs: ModelSigns,
   zone_a: Places,
+  week: Week,
   feasts: [Feast; 8],
   morning: Morning,
   afternoon: Afternoon,
@@ -82,8 +87,8 @@ fn Place.cells(self) -> Text {
   "{@street.title},{ends[min(@units.0, @units.1)]},{ends[max(@units.0, @units.1) + 1]}"
 }
 
-pub fn Request.options(self) -> Text {
-  var options = "--week 2027-01-{11 + @day}"
+pub fn Request.options(self, town: Town) -> Text {
+  var options = "--week {town.week.date_text(1 + @day)}"
   if @street is some(street) { options.add(" --curb '{street.title}'") }
   if @holds_a { options.add(" --permit A") }
   if @holds_b { options.add(" --permit B") }
@@ -119,6 +124,16 @@ fn Days.has(self, day: Int) -> Bool {
   }
 }
 
+// Ordinals can't go with daily, so it's written as a range there.
+fn Clause.days_text(self) -> Text {
+  if @nths.is_empty() { return @days.text() }
+  "{@nths.map(nth => nth.word).join(" ")} {@days.text().replace("daily", "Mon-Sun")}"
+}
+
+fn Clause.begins_on(self, week: Week, day: Int) -> Bool {
+  @days.has((day + 6) % 7) and (@nths.is_empty() or @nths.any(nth => nth.has(week.date(day))))
+}
+
 // A run of all six slots can't be written unless it begins at midnight, so it's moved there.
 fn Run.writable(self) -> Run {
   if (@last + 1) % 6 == @first { Run { first: 0, last: 5, writes_24: true } } else { self }
@@ -127,7 +142,7 @@ fn Run.writable(self) -> Run {
 fn ModelSign.when(self, times: [Text]) -> Text {
   var clauses = List<Text>()
   for at, clause in @clauses {
-    var text = clause.days.text()
+    var text = clause.days_text()
 
     // All day has to be written out if a later clause has hours.
     if clause.runs.is_empty() and @clauses[at + 1..].any(later => not later.runs.is_empty()) {
@@ -149,6 +164,16 @@ fn ModelSign.row(self, id: Int, times: [Text]) -> Text {
   when = @when(times)
   permits = "{if @excepts_a { "A" } else { "" }};{if @excepts_b { "B" } else { "" }}"
   "{id_text(id)},{@place.cells()},k{@rank},{@wording.written},{when},{permits},{@lift.written}"
+}
+
+// Dates keep many of a drawn town's signs apart, so this takes them all off.
+pub fn Town.undated(self) -> Town {
+  signs = @signs.map(sign => {
+    clauses = sign.clauses.map(clause => Clause { ..clause, nths: [] })
+    ModelSign { ..sign, clauses, limits: no_limits }
+  })
+
+  Town { ..self, signs }
 }
 
 // Rival permit signs are rare in a drawn town, so this makes two in three of its signs bans of the
@@ -173,13 +198,18 @@ pub fn Town.with_permit_bans(self) -> Town {
 
 // Returns each file's name and text, with the rows in order or backward.
 pub fn Town.files(self, backward: Bool) -> List<(Text, Text)> {
-  var holidays: List<Text> = ["date,holiday", "2026-04-01,spring", "2028-01-12,fall"]
+  var holidays: List<Text> = ["date,holiday", "2026-04-01,spring", "2029-01-12,fall"]
   for day, feast in @feasts {
-    if feast != :ordinary { holidays.push("2027-01-{10 + day},{feast.name}") }
+    if feast != :ordinary { holidays.push("{@week.date_text(day)},{feast.name}") }
   }
 
   var signs: List<Text> = ["id,curb,from,to,kind,rule,when,except_permits,except_holidays"]
   for id, sign in @signs { signs.push(sign.row(id, @times())) }
+  if @signs.any(sign => sign.limits != no_limits) {
+    signs[0].add(",season,first_date,last_date")
+    for id, sign in @signs { signs[id + 1].add(",{sign.limits.cells(@week).join(",")}") }
+  }
+
   var zones: List<Text> = ["zone,curb,from,to", "B,*,,"]
   for place in @zone_a { zones.push("A,{place.cells()}") }
   var sheets: List<(Text, List<Text>)> = [
@@ -202,7 +232,8 @@ fn Town.paint(self, sign: ModelSign) -> Set<Int> {
   for day, feast in @feasts {
     if sign.lift is :on_holidays | :on_both and feast != :ordinary { continue }
     if sign.lift == :in_spring and feast == :spring { continue }
-    for clause in sign.clauses.filter(clause => clause.days.has((day + 6) % 7)) {
+    if not sign.limits.have(@week, day) { continue }
+    for clause in sign.clauses.filter(clause => clause.begins_on(@week, day)) {
       if clause.runs.is_empty() {
         for slot in 0..6 { painted.add(day * 6 + slot) }
       }
@@ -288,8 +319,8 @@ fn Town.description(self, id: Int, is_outside_zone_a: Bool) -> Text {
 
   if sign.excepts_b { exceptions.push("permit B") }
   if sign.lift != :on_no_day { exceptions.push(sign.lift.printed) }
-  text =
-    "{id_text(id)} (k{sign.rank}, rank {sign.rank}): {sign.wording.printed}, {sign.when(@times())}"
+  when = sign.when(@times()) + sign.limits.printed(@week)
+  text = "{id_text(id)} (k{sign.rank}, rank {sign.rank}): {sign.wording.printed}, {when}"
   if exceptions.is_empty() { text } else { "{text}, except {exceptions.join(", ")}" }
 }
 
@@ -321,7 +352,8 @@ fn Town.timetable_facts(self, streets: [Street], held: Str) -> List<Text> {
       spot = "{street.title} {unit}"
       facts.push("{spot} is in stretch {stretch_count}")
       for id in here {
-        facts.push("{spot} has {@description(id, not @is_in_zone_a(street, unit))}")
+        remark = if scheduled[id].any(slot => 6 <= slot < 48) { "" } else { " (not this week)" }
+        facts.push("{spot} has {@description(id, not @is_in_zone_a(street, unit))}{remark}")
       }
 
       drivers: List<Text> = if held.is_empty() { usual } else { [held] }
@@ -377,13 +409,13 @@ pub fn Town.facts(self, request: Request) -> List<Text> {
   streets = Street.all.filter(street => street == (request.street else street))
   (count, conflicts) = @conflict_facts(streets)
   var facts = conflicts + ["{count} conflicts", "exit code {min(count, 1)}"]
-  facts.push("Week of Mon 2027-01-11 to Sun 2027-01-17")
+  facts.push("Week of Mon {@week.date_text(1)} to Sun {@week.date_text(7)}")
   for day, feast in @feasts {
     if feast == :ordinary { continue }
     date: Text = if day == 0 {
       "the Sunday before"
     } else {
-      "{day_names[day - 1]} 2027-01-{10 + day}"
+      "{day_names[day - 1]} {@week.date_text(day)}"
     }
 
     facts.push("Holiday on {date}: {feast.name}")
@@ -425,7 +457,7 @@ pub fn Town.printed_facts(self, output: Str, exit_code: Int) -> List<Text> {
       spots = read_spots(place)
       conflict_count += 1
       subject = "conflict {conflict_count}: {pair else ""}"
-    } else if line.contains(" this week") {
+    } else if line.ends_with(" this week:") or line == "No conflicts this week." {
       facts.push("{line.cut(' ').0.replace("No", "0")} conflicts")
     } else if line.starts_with("Week of") or line.starts_with("Holiday on") {
       facts.push(line)
