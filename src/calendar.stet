@@ -1,4 +1,4 @@
-// The days of the chosen week, and the holidays that bear on them.
+// The days of the chosen week or range, and the holidays that bear on them.
 import time
 
 pub const minutes_per_day = 1440
@@ -63,7 +63,11 @@ pub fn week_of(date: time.Date, holidays: [Holiday]) -> List<Day>? {
 
   monday = try date.plus_days(1 - date.weekday())
   sunday = try monday.plus_days(6)
-  monday.through(sunday).map(each_date => Day(each_date, holidays))
+  days_through(monday, sunday, holidays)
+}
+
+pub fn days_through(first: time.Date, last: time.Date, holidays: [Holiday]) -> List<Day> {
+  first.through(last).map(date => Day(date, holidays))
 }
 
 // The day has its date's weekday, and exactly the holidays of that date and of the one before.

@@ -12,7 +12,7 @@ pub data Hours { weekday: Weekday, start: Minute, end: Int } where start < end <
 pub data Conflict { first: Frozen<Sign>, second: Frozen<Sign>, span: Span, hours: List<Hours> }
 
 // Returns the hours in which both signs are in force.
-fn shared_hours(a: Sign, b: Sign, day: Day) -> List<Hours> {
+pub fn shared_hours(a: Sign, b: Sign, day: Day) -> List<Hours> {
   claim every minute in 0..1440 {
     lists_minute(result, day, minute) == are_both_in_force(a, b, day, minute)
   }
@@ -51,6 +51,13 @@ fn are_both_in_force(a: Sign, b: Sign, day: Day, minute: Minute) -> Bool {
   a.is_in_force([], day, minute) and b.is_in_force([], day, minute)
 }
 
+// Returns the length of curb that two signs share, if they have one and disagree.
+pub fn contested_span(a: Sign, b: Sign) -> Span? {
+  from = max(a.span.from, b.span.from)
+  to = min(a.span.to, b.span.to)
+  if from < to and disagree(a, b) { Span { from, to } } else { none }
+}
+
 fn conflict_between(first: Frozen<Sign>, second: Frozen<Sign>, week: [Day]) -> Conflict? {
   claim if result is some(conflict) { conflict.first == first and conflict.second == second }
   claim if result is some(conflict) { is_real(conflict, week) }
@@ -65,12 +72,10 @@ fn conflict_between(first: Frozen<Sign>, second: Frozen<Sign>, week: [Day]) -> C
     }
   }
 
-  from = max(first.span.from, second.span.from)
-  to = min(first.span.to, second.span.to)
-  if from >= to or not disagree(first, second) { return none }
+  span = try contested_span(first, second)
   hours = week.flat_map(day => shared_hours(first, second, day))
   if hours.is_empty() { return none }
-  Conflict { first, second, span: Span { from, to }, hours }
+  Conflict { first, second, span, hours }
 }
 
 // Returns a conflict for each two of a curb's signs that disagree at some time in the week.

@@ -106,6 +106,32 @@ pub fn Sign.is_in_force(self, permits: [Text], day: Day, minute: Minute) -> Bool
   })
 }
 
+// Returns the start and end of the day's minutes in which this window binds a driver with no
+// permit.
+fn Sign.binding_part(self, window: Window, day: Day) -> (Int, Int)? {
+  if window.begins_today(@dates, day) and not @excepts_a_holiday(day.holidays) {
+    (window.start, min(window.end, minutes_per_day))
+  } else if window.began_yesterday_and_covers(@dates, day, 0)
+      and not @excepts_a_holiday(day.holidays_yesterday) {
+    (0, window.end - minutes_per_day)
+  } else {
+    none
+  }
+}
+
+// Whether both signs bind a driver with no permit in some minute of the day.
+pub fn Sign.meets(self, other: Sign, day: Day) -> Bool {
+  for window in @windows {
+    (start, end) = @binding_part(window, day) else continue
+    for other_window in other.windows {
+      (other_start, other_end) = other.binding_part(other_window, day) else continue
+      if start < other_end and other_start < end { return true }
+    }
+  }
+
+  false
+}
+
 // Overnight hours that bind a driver in the evening go on to their end on the next date, even if
 // that's a holiday or the Monday of another week.
 pub proof fn night_runs_past_midnight(
