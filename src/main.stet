@@ -1,14 +1,17 @@
 // curbs FOLDER --week DATE
+// curbs FOLDER --from DATE --to DATE
 //
 // Reads a city's files, prints the week's timetable for each stretch of curb, and then flags the
-// signs that contradict each other.
+// signs that contradict each other. An audit of a range of dates only flags them.
 import cli
 import io
 import system
 import time
 import unicode
-import ./calendar
+import ./audit
+import ./calendar { Day }
 import ./conflicts
+import ./curbs { Curb }
 import ./inventory
 import ./report
 import ./sheets
@@ -16,17 +19,44 @@ import ./sheets
 // Prints a week's parking timetable for each stretch of curb, and exits with 1 if signs conflict.
 data Options {
   folder: cli.File,    // has curbs.csv, precedence.csv, zones.csv, holidays.csv and signs.csv
-  week: time.Date,     // any date in the week, which runs from Monday to Sunday
+  week: time.Date?,    // any date in the week, which runs from Monday to Sunday
+  from: time.Date?,    // in place of --week, list the conflicts from this date
+  to: time.Date?,      // the last date of that audit
   curb: Text?,         // show only this curb
   permit: List<Text>,  // answer only for a driver who has all of these permits
   conflicts: Bool,     // leave out the timetables
 }
 
 Options is cli.Cli {
-  folder as "FOLDER", week as "--week YYYY-MM-DD", curb as "--curb NAME", permit as "--permit ZONE"
+  folder as "FOLDER",
+  week as "--week YYYY-MM-DD",
+  from as "--from YYYY-MM-DD",
+  to as "--to YYYY-MM-DD",
+  curb as "--curb NAME",
+  permit as "--permit ZONE"
 }
 
 type Failure = bad_input(List<Text>) | output_lost(Text)
+
+type Scope = week(time.Date) | range(time.Date, time.Date)
+
+const max_audit_dates = 3660
+
+fn Options.scope(self) -> Scope {
+  problem: Text = match (@week, @from, @to) {
+    (some(date), none, none) => return :week(date)
+    (some(_), _, _) => "--week can't go with --from or --to"
+    (none, none, none) => "--week is needed, or --from and --to"
+    (none, some(_), none) => "--from needs --to"
+    (none, none, some(_)) => "--to needs --from"
+    (none, some(from), some(to)) if to < from => "--to is before --from"
+    (none, some(from), some(to)) if time.days_between(from, to) >= max_audit_dates =>
+      "--from and --to can cover at most {max_audit_dates.with_commas()} dates"
+    (none, some(from), some(to)) => return :range(from, to)
+  }
+
+  fail Failure.bad_input(["{problem} (see --help)"])
+}
 
 fn read_city(folder: Path) -> inventory.City {
   files = inventory.Files {
@@ -45,9 +75,14 @@ fn read_file(path: Path) -> Text {
 }
 
 fn run(options: Options) -> u8 {
+  scope = options.scope()
   var city = read_city(options.folder.path())
-  week = calendar.week_of(options.week, city.holidays)
-    else fail Failure.bad_input(["--week: that week isn't all within the years 0 to 9999"])
+  days = match scope {
+    :week(date) => calendar.week_of(date, city.holidays)
+      else fail Failure.bad_input(["--week: that week isn't all within the years 0 to 9999"])
+    :range(from, to) => calendar.days_through(from, to, city.holidays)
+  }
+
   permits: List<Text> = options.permit.map(permit => "{unicode.trim(permit)}")
   for permit in permits {
     if not city.permits.has(permit) {
@@ -63,27 +98,52 @@ fn run(options: Options) -> u8 {
     }
   }
 
-  flagged = city.curbs.map(curb => conflicts.find(curb.signs, week))
+  conflict_count = match scope {
+    :week(_) => print_week(city.curbs, days, permits, options.conflicts)
+    :range(_, _) => print_audit(city.curbs, days)
+  } catch e {
+    fail Failure.output_lost("the output is incomplete: {e}")
+  }
+
+  if conflict_count == 0 { 0 } else { 1 }
+}
+
+// Returns the number of conflicts.
+fn print_week(curbs: [Curb], week: [Day], permits: [Text], only_conflicts: Bool) -> Int {
+  flagged = curbs.map(curb => conflicts.find(curb.signs, week))
   conflict_count = flagged.sum(found => found.size)
   io.with_stdout(add => {
     add(report.heading(week))
-    if not options.conflicts {
-      for curb in city.curbs {
+    if not only_conflicts {
+      for curb in curbs {
         for stretch in curb.stretches() {
           add(report.stretch_text(curb.name, stretch, week, permits))
         }
       }
     }
 
-    add(report.conflict_count_text(conflict_count))
-    for index, curb in city.curbs {
+    add(report.conflict_count_text(conflict_count, "this week"))
+    for index, curb in curbs {
       for conflict in flagged[index] { add(report.conflict_text(curb.name, conflict)) }
     }
-  }) catch e {
-    fail Failure.output_lost("the output is incomplete: {e}")
-  }
+  })
 
-  if conflict_count == 0 { 0 } else { 1 }
+  conflict_count
+}
+
+// Returns the number of conflicts.
+fn print_audit(curbs: [Curb], days: [Day]) -> Int {
+  flagged = curbs.map(curb => audit.findings(curb.signs, days))
+  conflict_count = flagged.sum(found => found.size)
+  io.with_stdout(add => {
+    add(report.audit_heading(days))
+    add(report.conflict_count_text(conflict_count, "on these dates"))
+    for index, curb in curbs {
+      for finding in flagged[index] { add(report.finding_text(curb.name, finding)) }
+    }
+  })
+
+  conflict_count
 }
 
 fn report_errors(exit_code: u8, messages: [Text]) -> u8 {

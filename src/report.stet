@@ -1,7 +1,9 @@
 // Words the timetables and the conflicts for people to read.
+import time
 import unicode
 import ./answers { Verdict }
-import ./calendar { Day, Weekday }
+import ./audit { DatedHours, Finding }
+import ./calendar { Day, Weekday, weekday_names }
 import ./conflicts { Conflict }
 import ./curbs { Posting, Stretch }
 import ./notation { days_text, distance_text, hours_text, rule_text, season_text }
@@ -18,6 +20,12 @@ pub fn heading(week: [Day]) -> Text {
 
   text
 }
+
+pub fn audit_heading(days: [Day]) -> Text {
+  "Audit of {date_text(days[0].date)} to {date_text(days[days.size - 1].date)}\n"
+}
+
+fn date_text(date: time.Date) -> Text { "{weekday_names[date.weekday() - 1]} {date}" }
 
 // With no `permits`, there's a timetable for a driver without one, and one for each permit that
 // counts on the stretch.
@@ -45,22 +53,38 @@ pub fn stretch_text(curb: Str, stretch: Stretch, week: [Day], permits: [Text]) -
   text
 }
 
-pub fn conflict_count_text(count: Int) -> Text {
-  if count == 0 { return "\nNo conflicts this week.\n" }
-  "\n{count.with_noun("conflict", "conflicts")} this week:\n"
+pub fn conflict_count_text(count: Int, when: Str) -> Text {
+  if count == 0 { return "\nNo conflicts {when}.\n" }
+  "\n{count.with_noun("conflict", "conflicts")} {when}:\n"
+}
+
+fn pair_text(curb: Str, span: Span, first: Sign, second: Sign) -> Text {
+  "\nCONFLICT at {place_text(curb, span)}: {first.id} and {second.id}\n"
+    + "  {sign_text(first, first.except_permits)}\n"
+    + "  {sign_text(second, second.except_permits)}\n"
 }
 
 pub fn conflict_text(curb: Str, conflict: Conflict) -> Text {
-  pair = [conflict.first, conflict.second]
-  var text = "\nCONFLICT at {place_text(curb, conflict.span)}: {pair[0].id} and {pair[1].id}\n"
-  for sign in pair { text.add("  {sign_text(sign, sign.except_permits)}\n") }
-
   var days = List<DayRows>()
   for weekday, parts in conflict.hours.group_by(hours => hours.weekday) {
     days.push(DayRows { weekday, rows: parts.map(hours => [hours_text(hours.start, hours.end)]) })
   }
 
-  text + table_text("They disagree", days)
+  pair_text(curb, conflict.span, conflict.first, conflict.second)
+    + table_text("They disagree", days)
+}
+
+pub fn finding_text(curb: Str, finding: Finding) -> Text {
+  var text = pair_text(curb, finding.span, finding.first, finding.second)
+  text.add("  They disagree on {finding.date_count.with_noun("date")}:\n")
+  text.add("    first  {dated_hours_text(finding.earliest)}\n")
+  if finding.date_count > 1 { text.add("    last   {dated_hours_text(finding.latest)}\n") }
+  text
+}
+
+fn dated_hours_text(dated: DatedHours) -> Text {
+  runs = dated.hours.map(hours => hours_text(hours.start, hours.end))
+  "{date_text(dated.date)}  {runs.join(" ")}"
 }
 
 fn place_text(curb: Str, span: Span) -> Text {

@@ -29,6 +29,8 @@ expect_text out 'CONFLICT at Market St east, 50 to 80: M2 and M3'
 if [ -w /dev/full ]; then
   expect_exit 3 sh -c '"$0" "$1" --week 2027-01-20 > /dev/full' "$PROGRAM" "$example"
   expect_text err 'the output is incomplete'
+  expect_exit 3 sh -c '"$0" "$1" --from 2027-01-01 --to 2027-12-31 > /dev/full' "$PROGRAM" "$example"
+  expect_text err 'the output is incomplete'
 fi
 
 expect_exit 2 "$PROGRAM" missing --week 2027-01-20
