@@ -1,6 +1,6 @@
 // These tests run the real main on a simulated machine, which has the example city in city/.
 import server/scenarios { CommandResult, run_command, start_command, write_file }
-import ./model { Request, Town }
+import ./model { Audit, Request, Town }
 import ./samples { line_break }
 
 const example = embed "../example/"
@@ -712,6 +712,21 @@ test "a town of calendar signs matches the model" (town: Town, request: Request)
   with_city(() => {
     expect_model(town, request)
     expect_model(town.with_permit_bans(), Request {})
+  })
+}
+
+test "an audit matches the model, in whichever order the rows are" (
+  drawn: Town,
+  request: Request,
+  audit: Audit,
+  backward: Bool,
+) with scenarios {
+  with_city(() => {
+    for town in [drawn, drawn.with_permit_bans(), drawn.undated().with_permit_bans()] {
+      for (name, text) in town.files(backward) { write_file("city/{name}", text) }
+      outcome = run_command("city {request.options(town, audit)}")
+      expect (outcome.stdout, Int(outcome.exit_code)) == town.audit_report(request, audit)
+    }
   })
 }
 

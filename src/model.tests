@@ -76,6 +76,11 @@ pub data Request {
   only_conflicts: Bool = false,
 }
 
+// An audit's first day and its number of days, which may run on for weeks after the town's own.
+type AuditStart = Int where 1 <= it <= 8
+type AuditLength = Int where 1 <= it <= 70
+pub data Audit { start: AuditStart, length: AuditLength }
+
 const day_names: List<Text> = ["Mon", "Tue", "Wed", "Thu", "Fri", "Sat", "Sun"]
 
 fn Place.has(self, street: Street, unit: Int) -> Bool {
@@ -87,8 +92,15 @@ fn Place.cells(self) -> Text {
   "{@street.title},{ends[min(@units.0, @units.1)]},{ends[max(@units.0, @units.1) + 1]}"
 }
 
-pub fn Request.options(self, town: Town) -> Text {
-  var options = "--week {town.week.date_text(1 + @day)}"
+fn Audit.last(self) -> Int { @start + @length - 1 }
+
+pub fn Request.options(self, town: Town, audit: Audit? = none) -> Text {
+  var options = if audit is some(range) {
+    "--from {town.week.date_text(range.start)} --to {town.week.date_text(range.last())}"
+  } else {
+    "--week {town.week.date_text(1 + @day)}"
+  }
+
   if @street is some(street) { options.add(" --curb '{street.title}'") }
   if @holds_a { options.add(" --permit A") }
   if @holds_b { options.add(" --permit B") }
@@ -227,9 +239,10 @@ pub fn Town.files(self, backward: Bool) -> List<(Text, Text)> {
 }
 
 // Paints the slots in which a sign applies, by walking on from each day that it starts on.
-fn Town.paint(self, sign: ModelSign) -> Set<Int> {
+fn Town.paint(self, sign: ModelSign, last_day: Int = 7) -> Set<Int> {
   var painted = Set<Int>()
-  for day, feast in @feasts {
+  for day in 0..=last_day {
+    feast = if day < 8 { @feasts[day] } else { Feast.ordinary }
     if sign.lift is :on_holidays | :on_both and feast != :ordinary { continue }
     if sign.lift == :in_spring and feast == :spring { continue }
     if not sign.limits.have(@week, day) { continue }
@@ -427,6 +440,55 @@ pub fn Town.facts(self, request: Request) -> List<Text> {
   }
 
   facts.sorted()
+}
+
+fn Town.date_text(self, day: Int) -> Text { "{day_names[(day + 6) % 7]} {@week.date_text(day)}" }
+
+// Writes a day and its runs of hours.
+fn Town.runs_text(self, day: Int, slots: [Int]) -> Text {
+  times = @times()
+  var text = "{@date_text(day)} "
+  for slot in slots {
+    if not slots.has(slot - 1) { text.add(" {times[slot % 6]}") }
+    if not slots.has(slot + 1) { text.add("-{times[slot % 6 + 1]}") }
+  }
+
+  text
+}
+
+// Returns all that an audit should print, and its exit code.
+pub fn Town.audit_report(self, request: Request, audit: Audit) -> (Text, Int) {
+  painted = @signs.map(sign => @paint(sign, audit.last()))
+  all_slots = List.filled_by(audit.length * 6, offset => audit.start * 6 + offset)
+  var text = "", count = 0
+  for street in Street.all.filter(street => street == (request.street else street)) {
+    for a in 0..@signs.size {
+      for b in a + 1..@signs.size {
+        units = [0, 1, 2, 3].filter(unit => [a, b].all(id => @signs[id].place.has(street, unit)))
+        slots = all_slots.filter(slot => painted[a].has(slot) and painted[b].has(slot))
+        if not @clash(a, b) or units.is_empty() or slots.is_empty() { continue }
+
+        count += 1
+        ends = street.ends.words().list()
+        place = "{street.title}, {ends[units[0]]} to {ends[units[0] + units.size]}"
+        text.add("\nCONFLICT at {place}: {id_text(a)} and {id_text(b)}\n")
+        for id in [a, b] { text.add("  {@description(id, false)}\n") }
+        dates = slots.group_by(slot => slot / 6).map((day, its_slots) => @runs_text(day, its_slots))
+        text.add("  They disagree on {dates.size} date{if dates.size > 1 { "s" } else { "" }}:\n")
+        text.add("    first  {dates[0]}\n")
+        if dates.size > 1 { text.add("    last   {dates[dates.size - 1]}\n") }
+      }
+    }
+  }
+
+  summary: Text = match count {
+    0 => "No conflicts on these dates."
+    1 => "1 conflict on these dates:"
+    else => "{count} conflicts on these dates:"
+  }
+
+  heading = "Audit of {@date_text(audit.start)} to {@date_text(audit.last())}"
+  ("{heading}\n\n{summary}\n{text}", min(count, 1))
 }
 
 fn day_number(name: Str) -> Int { (day_names.find(name) else panic("expected a day")) + 1 }
