@@ -36,8 +36,11 @@ fn finding_between(first: Frozen<Sign>, second: Frozen<Sign>, days: [Day]) -> Fi
 pub fn findings(signs: [Frozen<Sign>], days: [Day]) -> List<Finding> {
   var found = List<Finding>()
   for i, first in signs {
+    // For speed, a sign's own days are picked out once, and only if it has an opponent.
+    if signs[i + 1..].all(second => contested_span(first, second) is none) { continue }
+    its_days = days.filter(day => first.has_hours_on(day))
     for j in i + 1..signs.size {
-      if finding_between(first, signs[j], days) is some(finding) { found.push(finding) }
+      if finding_between(first, signs[j], its_days) is some(finding) { found.push(finding) }
     }
   }
 

@@ -51,11 +51,12 @@ fn are_both_in_force(a: Sign, b: Sign, day: Day, minute: Minute) -> Bool {
   a.is_in_force([], day, minute) and b.is_in_force([], day, minute)
 }
 
-// Returns the length of curb that two signs share, if they have one and disagree.
+// Returns the length of curb that two signs share, if they have one and disagree. For speed, it
+// also rules out two whose hours never overlap.
 pub fn contested_span(a: Sign, b: Sign) -> Span? {
   from = max(a.span.from, b.span.from)
   to = min(a.span.to, b.span.to)
-  if from < to and disagree(a, b) { Span { from, to } } else { none }
+  if from < to and disagree(a, b) and a.could_meet(b) { Span { from, to } } else { none }
 }
 
 fn conflict_between(first: Frozen<Sign>, second: Frozen<Sign>, week: [Day]) -> Conflict? {

@@ -1,4 +1,5 @@
 // What a sign says, and when it binds a driver.
+import time
 import ./calendar { Day, Holiday, Minute, Weekday, is_true_to_calendar, minutes_per_day }
 import ./dates { Dates, Ordinals, every_week }
 
@@ -33,23 +34,19 @@ pub data Sign {
   except_holidays: HolidayException = :named([]),
 }
 
-fn Window.begins_today(self, dates: Dates, day: Day) -> Bool {
-  @weekday == day.weekday and @ordinals.allow(day.date) and dates.allow(day.date)
-}
-
-fn Window.began_yesterday(self, dates: Dates, day: Day) -> Bool {
-  @weekday == day.weekday_yesterday()
-    and day.yesterday is some(date)
-    and @ordinals.allow(date)
-    and dates.allow(date)
+fn Window.may_begin_on(self, dates: Dates, date: time.Date) -> Bool {
+  @ordinals.allow(date) and dates.allow(date)
 }
 
 fn Window.begins_today_and_covers(self, dates: Dates, day: Day, minute: Minute) -> Bool {
-  @start <= minute < @end and @begins_today(dates, day)
+  @weekday == day.weekday and @start <= minute < @end and @may_begin_on(dates, day.date)
 }
 
 fn Window.began_yesterday_and_covers(self, dates: Dates, day: Day, minute: Minute) -> Bool {
-  minute + minutes_per_day < @end and @began_yesterday(dates, day)
+  @weekday == day.weekday_yesterday()
+    and minute + minutes_per_day < @end
+    and day.yesterday is some(date)
+    and @may_begin_on(dates, date)
 }
 
 fn Sign.excepts_a_holiday(self, holidays: [Text]) -> Bool {
@@ -79,7 +76,8 @@ pub fn Sign.is_scheduled(self, day: Day, minute: Minute) -> Bool {
 // Whether any minute of the day is within the sign's hours, before any exception.
 pub fn Sign.has_hours_on(self, day: Day) -> Bool {
   @windows.any(window => {
-    window.begins_today(@dates, day) or window.began_yesterday_and_covers(@dates, day, 0)
+    window.begins_today_and_covers(@dates, day, window.start)
+      or window.began_yesterday_and_covers(@dates, day, 0)
   })
 }
 
@@ -106,10 +104,25 @@ pub fn Sign.is_in_force(self, permits: [Text], day: Day, minute: Minute) -> Bool
   })
 }
 
+// Whether the other window would begin during this one, in a week that has both.
+fn Window.has_start_of(self, other: Window) -> Bool {
+  if other.weekday == @weekday {
+    @start <= other.start < @end
+  } else {
+    other.weekday == @weekday % 7 + 1 and other.start + minutes_per_day < @end
+  }
+}
+
+// Whether the signs' hours would overlap if both ran every week.
+pub fn Sign.could_meet(self, other: Sign) -> Bool {
+  @windows.any(a => other.windows.any(b => a.has_start_of(b) or b.has_start_of(a)))
+}
+
 // Returns the start and end of the day's minutes in which this window binds a driver with no
 // permit.
 fn Sign.binding_part(self, window: Window, day: Day) -> (Int, Int)? {
-  if window.begins_today(@dates, day) and not @excepts_a_holiday(day.holidays) {
+  if window.begins_today_and_covers(@dates, day, window.start)
+      and not @excepts_a_holiday(day.holidays) {
     (window.start, min(window.end, minutes_per_day))
   } else if window.began_yesterday_and_covers(@dates, day, 0)
       and not @excepts_a_holiday(day.holidays_yesterday) {
