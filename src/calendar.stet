@@ -67,12 +67,17 @@ pub fn week_of(date: time.Date, holidays: [Holiday]) -> List<Day>? {
 }
 
 pub fn days_through(first: time.Date, last: time.Date, holidays: [Holiday]) -> List<Day> {
+  claim result.size == max(0, last.day_number() - first.day_number() + 1)
+  claim every i, day in result { day.date.day_number() == first.day_number() + i }
+  claim every day in result { is_true_to_calendar(day, holidays) }
+
   first.through(last).map(date => Day(date, holidays))
 }
 
-// The day has its date's weekday, and exactly the holidays of that date and of the one before.
+// The day has its date's weekday, the date before, and exactly the holidays of those two dates.
 pub spec fn is_true_to_calendar(day: Day, holidays: [Holiday]) -> Bool {
   day.weekday == day.date.weekday()
+    and day.yesterday == day.date.plus_days(-1)
     and are_names_on(day.holidays, holidays, day.date.day_number())
     and are_names_on(day.holidays_yesterday, holidays, day.date.day_number() - 1)
 }

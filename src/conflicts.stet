@@ -54,6 +54,11 @@ fn are_both_in_force(a: Sign, b: Sign, day: Day, minute: Minute) -> Bool {
 // Returns the length of curb that two signs share, if they have one and disagree. For speed, it
 // also rules out two whose hours never overlap.
 pub fn contested_span(a: Sign, b: Sign) -> Span? {
+  claim (result is not none) == (contradict(a, b) and a.could_meet(b))
+  claim if result is some(span) {
+    span.from == max(a.span.from, b.span.from) and span.to == min(a.span.to, b.span.to)
+  }
+
   from = max(a.span.from, b.span.from)
   to = min(a.span.to, b.span.to)
   if from < to and disagree(a, b) and a.could_meet(b) { Span { from, to } } else { none }

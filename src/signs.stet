@@ -63,9 +63,7 @@ pub fn Sign.excepts_a_permit(self, permits: [Text]) -> Bool {
 // Whether the minute is within the sign's hours, before any exception.
 pub fn Sign.is_scheduled(self, day: Day, minute: Minute) -> Bool {
   // This says it another way, with the week as a circle that has no midnights and no end.
-  claim result == any window in @windows {
-    minutes_into(window, day, minute) < window.end - window.start
-  }
+  claim result == any window in @windows { is_running(self, window, day, minute) }
 
   @windows.any(window => {
     window.begins_today_and_covers(@dates, day, minute)
@@ -75,6 +73,18 @@ pub fn Sign.is_scheduled(self, day: Day, minute: Minute) -> Bool {
 
 // Whether any minute of the day is within the sign's hours, before any exception.
 pub fn Sign.has_hours_on(self, day: Day) -> Bool {
+  claim result == any minute in 0..1440 { @is_scheduled(day, minute) }
+
+  prove every window in @windows {
+    if window.begins_today_and_covers(@dates, day, window.start) {
+      @is_scheduled(day, window.start)
+    }
+  }
+
+  prove every window in @windows {
+    if window.began_yesterday_and_covers(@dates, day, 0) { @is_scheduled(day, 0) }
+  }
+
   @windows.any(window => {
     window.begins_today_and_covers(@dates, day, window.start)
       or window.began_yesterday_and_covers(@dates, day, 0)
@@ -86,7 +96,7 @@ pub fn Sign.has_hours_on(self, day: Day) -> Bool {
 pub fn Sign.is_in_force(self, permits: [Text], day: Day, minute: Minute) -> Bool {
   claim result
     == (not names_permit(self, permits) and any window in @windows {
-      minutes_into(window, day, minute) < window.end - window.start
+      is_running(self, window, day, minute)
         and not names_holiday(self, holidays_at_start(window, day, minute))
     })
 
@@ -115,6 +125,12 @@ fn Window.has_start_of(self, other: Window) -> Bool {
 
 // Whether the signs' hours would overlap if both ran every week.
 pub fn Sign.could_meet(self, other: Sign) -> Bool {
+  claim every day: Day {
+    every minute in 0..1440 {
+      if @is_in_force([], day, minute) and other.is_in_force([], day, minute) { result }
+    }
+  }
+
   @windows.any(a => other.windows.any(b => a.has_start_of(b) or b.has_start_of(a)))
 }
 
@@ -158,13 +174,57 @@ pub proof fn night_runs_past_midnight(
   require morning.date.day_number() == evening.date.day_number() + 1
 
   claim every window in sign.windows {
-    if window.weekday == evening.weekday and sign.is_in_force(permits, evening, 1439) {
+    if is_allowed(sign, window, evening.date) and sign.is_in_force(permits, evening, 1439) {
       every minute in 0..window.end - 1440 { sign.is_in_force(permits, morning, minute) }
     }
   }
 
   prove every name in morning.holidays_yesterday { evening.holidays.has(name) }
   prove if names_holiday(sign, morning.holidays_yesterday) { names_holiday(sign, evening.holidays) }
+}
+
+// Hours that begin on a date that the sign allows bind a driver from their start to their end,
+// whatever the calendar says of the next date, unless a permit or that first date's holiday lifts
+// them.
+pub proof fn hours_run_whole(
+  sign: Sign,
+  window: Window,
+  permits: [Text],
+  holidays: [Holiday],
+  day: Day,
+  next: Day,
+) {
+  require is_true_to_calendar(day, holidays) and is_true_to_calendar(next, holidays)
+  require next.date.day_number() == day.date.day_number() + 1
+  require sign.windows.has(window) and is_allowed(sign, window, day.date)
+  require not names_permit(sign, permits) and not names_holiday(sign, day.holidays)
+
+  claim every minute in window.start..min(window.end, 1440) {
+    sign.is_in_force(permits, day, minute)
+  }
+
+  claim every minute in 0..window.end - 1440 { sign.is_in_force(permits, next, minute) }
+
+  night_runs_past_midnight(sign, permits, holidays, day, next)
+}
+
+// A sign binds nobody, and isn't noted as lifted, except in hours that began on a date it allows.
+pub proof fn hours_begin_on_allowed_date(
+  sign: Sign,
+  permits: [Text],
+  holidays: [Holiday],
+  day: Day,
+  minute: Minute,
+) {
+  require is_true_to_calendar(day, holidays)
+  require sign.is_in_force(permits, day, minute) or sign.is_scheduled(day, minute)
+
+  claim any window in sign.windows {
+    (is_allowed(sign, window, day.date) and window.start <= minute < window.end)
+      or (day.date.plus_days(-1) is some(eve)
+        and is_allowed(sign, window, eve)
+        and minute + 1440 < window.end)
+  }
 }
 
 // Returns the first start or end of this window that's between `minute` and `limit`, or else
@@ -201,6 +261,21 @@ pub spec fn is_steady(window: Window, day: Day, from: Int, to: Int) -> Bool {
 // How long ago the window last began.
 spec fn minutes_into(window: Window, day: Day, minute: Int) -> Int {
   ((day.weekday - window.weekday) * 1440 + minute - window.start).floor_mod(7 * 1440)
+}
+
+// The date is the window's weekday, one of its ordinals, and within the sign's season and dates.
+spec fn is_allowed(sign: Sign, window: Window, date: time.Date) -> Bool {
+  window.weekday == date.weekday() and window.ordinals.allow(date) and sign.dates.allow(date)
+}
+
+// The window hasn't ended since it last came round, which was on a date that the sign allows.
+spec fn is_running(sign: Sign, window: Window, day: Day, minute: Int) -> Bool {
+  elapsed = minutes_into(window, day, minute)
+  began: time.Date? = if elapsed <= minute { day.date } else { day.yesterday }
+  elapsed < window.end - window.start
+    and began is some(date)
+    and window.ordinals.allow(date)
+    and sign.dates.allow(date)
 }
 
 // The holidays of the day on which a running window began.
