@@ -4,7 +4,7 @@
 // have their hours worked out.
 import time
 import ./calendar { Day }
-import ./conflicts { Hours, contested_span, shared_hours }
+import ./conflicts { Hours, contested_span, contradict, is_shared, lists_minute, shared_hours }
 import ./signs { Sign, Span }
 
 pub data DatedHours { date: time.Date, hours: List<Hours> }
@@ -19,6 +19,11 @@ pub data Finding {
 }
 
 fn finding_between(first: Frozen<Sign>, second: Frozen<Sign>, days: [Day]) -> Finding? {
+  claim (result is not none) == disagree_during(first, second, days)
+  claim if result is some(finding) {
+    finding.first == first and finding.second == second and is_accurate(finding, days)
+  }
+
   span = try contested_span(first, second)
   earliest = try days.first_where(day => first.meets(second, day))
   latest = try days.last_where(day => first.meets(second, day))
@@ -34,15 +39,103 @@ fn finding_between(first: Frozen<Sign>, second: Frozen<Sign>, days: [Day]) -> Fi
 
 // Returns a finding for each two of a curb's signs that disagree on any of these days.
 pub fn findings(signs: [Frozen<Sign>], days: [Day]) -> List<Finding> {
+  // No pair is passed over.
+  claim every i in 0..signs.size {
+    every j in i + 1..signs.size {
+      if disagree_during(signs[i], signs[j], days) {
+        any finding in result { finding.first == signs[i] and finding.second == signs[j] }
+      }
+    }
+  }
+
+  // Nothing else is listed.
+  claim every finding in result {
+    signs.has(finding.first) and signs.has(finding.second) and is_accurate(finding, days)
+  }
+
+  // If the signs are in order of id, so are the pairs, and none is listed twice.
+  claim if are_in_order(signs) { are_pairs_in_order(result) }
+
   var found = List<Finding>()
   for i, first in signs {
+    invariant if are_in_order(signs) {
+      are_pairs_in_order(found) and every finding in found {
+        every later in i..signs.size { finding.first.id < signs[later].id }
+      }
+    }
+
     // For speed, a sign's own days are picked out once, and only if it has an opponent.
     if signs[i + 1..].all(second => contested_span(first, second) is none) { continue }
     its_days = days.filter(day => first.has_hours_on(day))
     for j in i + 1..signs.size {
+      invariant if are_in_order(signs) {
+        are_pairs_in_order(found) and every finding in found {
+          finding.first.id < first.id
+            or (finding.first.id == first.id
+              and every later in j..signs.size { finding.second.id < signs[later].id })
+        }
+      }
+
+      proof other_days_make_no_difference(first, signs[j], days)
       if finding_between(first, signs[j], its_days) is some(finding) { found.push(finding) }
     }
   }
 
   found
+}
+
+proof fn other_days_make_no_difference(first: Sign, second: Sign, days: [Day]) {
+  claim identical(
+    shared_days(first, second, days.filter(day => first.has_hours_on(day))),
+    shared_days(first, second, days),
+  )
+
+  prove every day in days {
+    if first.meets(second, day) { first.has_hours_on(day) }
+  }
+}
+
+// The days that have a minute in which both signs are in force.
+pub spec fn shared_days(a: Sign, b: Sign, days: [Day]) -> [Day] {
+  days.filter(day => a.meets(b, day))
+}
+
+pub spec fn disagree_during(a: Sign, b: Sign, days: [Day]) -> Bool {
+  contradict(a, b) and shared_days(a, b, days).size > 0
+}
+
+// The signs disagree, the place is just what they share, and the dates are their shared days.
+pub spec fn is_accurate(finding: Finding, days: [Day]) -> Bool {
+  Finding { first, second, span, date_count, earliest, latest } = finding
+  shared = shared_days(first, second, days)
+  disagree_during(first, second, days)
+    and span.from == max(first.span.from, second.span.from)
+    and span.to == min(first.span.to, second.span.to)
+    and date_count == shared.size
+    and are_hours_of(earliest, first, second, shared[0])
+    and are_hours_of(latest, first, second, shared[shared.size - 1])
+}
+
+spec fn are_hours_of(dated: DatedHours, a: Sign, b: Sign, day: Day) -> Bool {
+  dated.date == day.date
+    and (every hours in dated.hours { is_shared(hours, a, b, day) })
+    and every minute in 0..1440 {
+      lists_minute(dated.hours, day, minute)
+        == (a.is_in_force([], day, minute) and b.is_in_force([], day, minute))
+    }
+}
+
+spec fn are_in_order(signs: [Frozen<Sign>]) -> Bool {
+  every i in 0..signs.size {
+    every j in i + 1..signs.size { signs[i].id < signs[j].id }
+  }
+}
+
+spec fn are_pairs_in_order(found: [Finding]) -> Bool {
+  (every finding in found { finding.first.id < finding.second.id }) and every i in 0..found.size {
+    every j in i + 1..found.size {
+      found[i].first.id < found[j].first.id
+        or (found[i].first.id == found[j].first.id and found[i].second.id < found[j].second.id)
+    }
+  }
 }

@@ -58,7 +58,9 @@ pub fn week_of(date: time.Date, holidays: [Holiday]) -> List<Day>? {
   }
 
   claim if result is some(week) {
-    every day in week { is_true_to_calendar(day, holidays) }
+    every day in week {
+      is_true_to_calendar(day, holidays) and day == Day(day.date, holidays)
+    }
   }
 
   monday = try date.plus_days(1 - date.weekday())
@@ -69,7 +71,9 @@ pub fn week_of(date: time.Date, holidays: [Holiday]) -> List<Day>? {
 pub fn days_through(first: time.Date, last: time.Date, holidays: [Holiday]) -> List<Day> {
   claim result.size == max(0, last.day_number() - first.day_number() + 1)
   claim every i, day in result { day.date.day_number() == first.day_number() + i }
-  claim every day in result { is_true_to_calendar(day, holidays) }
+  claim every day in result {
+    is_true_to_calendar(day, holidays) and day == Day(day.date, holidays)
+  }
 
   first.through(last).map(date => Day(date, holidays))
 }

@@ -181,13 +181,13 @@ pub spec fn is_real(conflict: Conflict, week: [Day]) -> Bool {
     }
 }
 
-spec fn is_shared(hours: Hours, a: Sign, b: Sign, day: Day) -> Bool {
+pub spec fn is_shared(hours: Hours, a: Sign, b: Sign, day: Day) -> Bool {
   hours.weekday == day.weekday and every minute in hours.start..hours.end {
     a.is_in_force([], day, minute) and b.is_in_force([], day, minute)
   }
 }
 
-spec fn contradict(a: Sign, b: Sign) -> Bool {
+pub spec fn contradict(a: Sign, b: Sign) -> Bool {
   are_at_odds(a, b) and a.span.from < b.span.to and b.span.from < a.span.to
 }
 

@@ -1,8 +1,10 @@
-// Joins the other modules' claims into rules about one driver, at one place and time on a curb.
-// Nothing here runs.
+// Joins the other modules' claims into rules about one driver, at one place and time on a curb, and
+// about how an audit agrees with the weeks. Nothing here runs.
+import time
 import ./answers { Answer, are_at_odds, follows_from }
-import ./calendar { Day, Minute }
-import ./conflicts { Conflict, find, is_between, is_real, lists_minute, misses_nothing }
+import ./audit { Finding, findings, is_accurate, shared_days }
+import ./calendar { Day, Holiday, Minute, days_through, week_of }
+import ./conflicts { Conflict, contradict, find, is_between, is_real, lists_minute, misses_nothing }
 import ./curbs { Curb, Stretch, has_its_signs, has_its_zones, have_same_items, permit_counts }
 import ./signs { Distance, Sign }
 import ./timetable { Period, is_excused, is_right_under, periods_for }
@@ -116,6 +118,112 @@ pub proof fn flagged_time_is_not_legal(
   if binding.min_by(sign => sign.rank) is some(best) {
     prove every sign in binding { best.rank <= sign.rank }
   }
+}
+
+// An audit lists a pair, and counts one of its dates, exactly when that date's week flags the pair
+// on that date. A finding's count is the size of its `shared_days`.
+pub proof fn audit_agrees_with_week(
+  curb: Curb,
+  holidays: [Holiday],
+  from: time.Date,
+  to: time.Date,
+  days: [Day],
+  day: Day,
+  week: List<Day>,
+  a: Frozen<Sign>,
+  b: Frozen<Sign>,
+  found: [Conflict],
+  audited: [Finding],
+) {
+  require identical(days, days_through(from, to, holidays)[..]) and days.has(day)
+  require week_of(day.date, holidays) == week
+  require identical(found, find(curb.signs, week)[..])
+  require identical(audited, findings(curb.signs, days)[..])
+
+  claim counts_date(audited, a, b, days, day) == flags_date(found, a, b, day)
+
+  prove week[day.date.weekday() - 1] == day
+
+  audit_counts_disagreements(curb.signs, days, day, a, b, audited)
+  week_flags_disagreements(curb.signs, week, day, a, b, found)
+}
+
+proof fn audit_counts_disagreements(
+  signs: [Frozen<Sign>],
+  days: [Day],
+  day: Day,
+  a: Frozen<Sign>,
+  b: Frozen<Sign>,
+  audited: [Finding],
+) {
+  require identical(audited, findings(signs, days)[..]) and days.has(day)
+
+  claim counts_date(audited, a, b, days, day) == disagree_on(signs, a, b, day)
+
+  prove every finding in audited { is_accurate(finding, days) }
+  prove a.meets(b, day) == b.meets(a, day)
+  prove contradict(a, b) == contradict(b, a)
+
+  if disagree_on(signs, a, b, day) {
+    prove shared_days(a, b, days).has(day) and shared_days(b, a, days).has(day)
+    prove a != b
+    prove any finding in audited { is_about(finding, a, b) }
+  }
+}
+
+proof fn week_flags_disagreements(
+  signs: [Frozen<Sign>],
+  week: [Day],
+  day: Day,
+  a: Frozen<Sign>,
+  b: Frozen<Sign>,
+  found: [Conflict],
+) {
+  require identical(found, find(signs, week)[..]) and week.has(day)
+  require every i, other in week { other.weekday == i + 1 }
+
+  claim flags_date(found, a, b, day) == disagree_on(signs, a, b, day)
+
+  prove misses_nothing(found, signs, week)
+  prove every conflict in found { is_real(conflict, week) }
+  prove every other in week {
+    if other.weekday == day.weekday { other == day }
+  }
+
+  prove every conflict in found {
+    every hours in conflict.hours {
+      if hours.weekday == day.weekday {
+        conflict.first.is_in_force([], day, hours.start)
+          and conflict.second.is_in_force([], day, hours.start)
+      }
+    }
+  }
+}
+
+spec fn disagree_on(signs: [Frozen<Sign>], a: Frozen<Sign>, b: Frozen<Sign>, day: Day) -> Bool {
+  signs.has(a) and signs.has(b) and contradict(a, b) and a.meets(b, day)
+}
+
+spec fn flags_date(found: [Conflict], a: Frozen<Sign>, b: Frozen<Sign>, day: Day) -> Bool {
+  any conflict in found {
+    is_between(conflict, a, b) and any hours in conflict.hours { hours.weekday == day.weekday }
+  }
+}
+
+spec fn counts_date(
+  audited: [Finding],
+  a: Frozen<Sign>,
+  b: Frozen<Sign>,
+  days: [Day],
+  day: Day,
+) -> Bool {
+  any finding in audited {
+    is_about(finding, a, b) and shared_days(finding.first, finding.second, days).has(day)
+  }
+}
+
+spec fn is_about(finding: Finding, a: Frozen<Sign>, b: Frozen<Sign>) -> Bool {
+  (finding.first == a and finding.second == b) or (finding.first == b and finding.second == a)
 }
 
 proof fn stretch_speaks_for_curb(answer: Answer, curb: Curb, visit: Visit, stretch: Stretch) {

@@ -137,6 +137,8 @@ pub fn Sign.could_meet(self, other: Sign) -> Bool {
 // Returns the start and end of the day's minutes in which this window binds a driver with no
 // permit.
 fn Sign.binding_part(self, window: Window, day: Day) -> (Int, Int)? {
+  claim if result is some((start, end)) { 0 <= start < end <= minutes_per_day }
+
   if window.begins_today_and_covers(@dates, day, window.start)
       and not @excepts_a_holiday(day.holidays) {
     (window.start, min(window.end, minutes_per_day))
@@ -150,11 +152,19 @@ fn Sign.binding_part(self, window: Window, day: Day) -> (Int, Int)? {
 
 // Whether both signs bind a driver with no permit in some minute of the day.
 pub fn Sign.meets(self, other: Sign, day: Day) -> Bool {
+  claim result == any minute in 0..1440 {
+    @is_in_force([], day, minute) and other.is_in_force([], day, minute)
+  }
+
   for window in @windows {
     (start, end) = @binding_part(window, day) else continue
     for other_window in other.windows {
       (other_start, other_end) = other.binding_part(other_window, day) else continue
-      if start < other_end and other_start < end { return true }
+      if start < other_end and other_start < end {
+        spec minute = max(start, other_start)
+        prove @is_in_force([], day, minute) and other.is_in_force([], day, minute)
+        return true
+      }
     }
   }
 
