@@ -1,16 +1,18 @@
 # Curb Sign Resolver
 
 Turns overlapping parking signs into a weekly timetable for each stretch of curb, and flags the
-signs that contradict each other.
+signs that contradict each other, in one week or over a range of dates.
 
     stet build
     tmp/main example --week 2027-01-20
     tmp/main example --week 2027-01-20 --curb "Elm St north" --permit A
     tmp/main example --week 2027-01-20 --conflicts
+    tmp/main example --from 2027-01-01 --to 2027-12-31 --curb "Elm St north"
 
 | Option | Meaning |
 |-|-|
-| `--week DATE` | Any date in the week, which runs from Monday to Sunday. Required. |
+| `--week DATE` | Any date in the week, which runs from Monday to Sunday. |
+| `--from DATE --to DATE` | In place of `--week`, audit these dates. Both are included, and there may be up to 3,660. |
 | `--curb NAME` | Only this curb. |
 | `--permit ZONE` | Answer for a driver with this permit. Repeat it for one who has several. Without it, a stretch has a timetable for no permit, and one for each permit that counts there. |
 | `--conflicts` | Only the conflicts, without the timetables. |
@@ -28,6 +30,21 @@ A row has the days, the hours, the answer and the signs that say so. The conflic
       M3 (loading zone, rank 3): no parking, Mon-Fri 07:00-10:00, except permit truck
       They disagree:
         Tue-Fri  09:00-10:00
+
+An **audit** lists each pair that conflicts in the range once, with no timetables, so `--permit` and
+`--conflicts` change nothing in it. A date counts if the two disagree in any minute of it, which
+makes a night across midnight two dates. The last command above prints:
+
+    Audit of Fri 2027-01-01 to Fri 2027-12-31
+
+    1 conflict on these dates:
+
+    CONFLICT at Elm St north, 90 to 120: E2 and E4
+      E2 (time limit, rank 3): park 2h, Mon-Fri 08:00-18:00, except permit A, holidays
+      E4 (loading zone, rank 3): no parking, 1st 3rd Tue 07:00-10:00, Apr 1 to Nov 30, from 2027-03-08
+      They disagree on 16 dates:
+        first  Tue 2027-04-06  08:00-10:00
+        last   Tue 2027-11-16  08:00-10:00
 
 It exits with 0 if there are no conflicts, 1 if there are, 2 for a mistake in an option or a file,
 3 if the output couldn't be written, and 141 if its reader stopped early, as `head` does.
@@ -47,7 +64,7 @@ breaks with spaces in the spreadsheet, or leave that column out, and export it a
 | precedence.csv | kind, rank | Rank 1 beats rank 2. Kinds may share a rank. |
 | zones.csv | zone, curb, from, to | Where a permit is valid, in as many rows as it takes. For a citywide permit, such as a disabled placard, write `*` as the curb and leave from and to blank. |
 | holidays.csv | date, holiday | A date such as `2027-01-18`, and a name, which may recur. |
-| signs.csv | id, curb, from, to, kind, rule, when, except_permits, except_holidays | See below. |
+| signs.csv | id, curb, from, to, kind, rule, when, except_permits, except_holidays, and optionally season, first_date, last_date | See below. |
 
 - **rule** is `no parking`, `park`, or `park` with a limit, such as `park 15m` or `park 1h30m`.
   "Permit holders only" is `no parking` with the permit as an exception.
@@ -58,6 +75,26 @@ breaks with spaces in the spreadsheet, or leave that column out, and export it a
   `Mon;Wed 08:00-10:00`, write `Mon Wed 08:00-10:00` or `Mon 00:00-24:00; Wed 08:00-10:00`.
 - **except_permits** lists zones, with `;` between them. A permit counts only inside its zone.
 - **except_holidays** is `all`, or lists holidays by name, with `;` between them.
+
+### Signs that follow the calendar
+This one runs on the 1st and 3rd Tuesday of each month from April to November, starting in 2027:
+
+    id,curb,from,to,kind,rule,when,except_permits,except_holidays,season,first_date,last_date
+    E4,Elm St north,90,120,loading zone,no parking,1st 3rd Tue 07:00-10:00,,,Apr 1 to Nov 30,2027-03-08,
+
+- A part of **when** may begin with any of `1st` to `5th` and `last`. They apply to every day in
+  that part and to no other part, and can't go with `daily`. Each weekday is counted on its own, so
+  the 2nd Tue falls on the 8th to the 14th.
+- **season** comes round every year and includes both ends. It may cross New Year, as
+  `Dec 1 to Mar 31` does, or be one day, as `Dec 24 to Dec 24` is. In a year with no Feb 29, a season
+  that ends on it ends on Feb 28, and one that starts on it starts on Mar 1.
+- **first_date** and **last_date** are both included.
+
+A sign runs only on dates that meet all of these. A blank cell or a missing column sets no limit, so
+check the header's spelling: a column named `first date` is ignored like any other. The limits go by
+the date on which hours begin, so a ban's last night runs on to its end, and none reaches into its
+first morning. Outside its dates a sign still cuts the curb and is listed, with `(not this week)` if
+none of its hours fall in the week.
 
 ## How a minute is settled
 1. Signs that except the driver's permit, or the holiday, are set aside. **Overnight hours belong to
@@ -75,16 +112,19 @@ one that excepts A and B, or nobody, and so do bans that differ only in their ho
 
 ## What's proved, and what's only tested
 The proofs begin once the files have been read, and stop before anything is put into words. They
-hold for any signs, zones, holidays and permits, in every run that finishes.
+hold for any signs, zones, holidays, permits and dates, in every run that finishes.
 [src/guarantees.stet](src/guarantees.stet) joins them into rules about one driver, place and minute.
 - A curb's stretches cover it with no gap or overlap. Each has exactly the signs that govern it and
   the zones whose permits count there, and differs from the next in one of those.
 - The week is the Monday to Sunday that has the date, and each day has exactly its own holidays and
   those of the day before. Any date in the years 1 to 9998 is accepted.
 - A day's periods cover it with no gap or overlap, and each one's answer holds for its every minute.
-- A sign is in force in its hours and no others, unless a permit or a holiday that it names lifts
-  it. A permit does so only inside its zone. Overnight hours that are in force at 23:59 run to their
-  end on the next date, even if that's a holiday or a Monday.
+- A sign is in force only in hours that begin on a date that its days, season and dates all allow,
+  and then for all of those hours, unless a permit or a holiday that it names lifts it. A permit does
+  so only inside its zone. Overnight hours run to their end on the next date, even if that's a
+  holiday, a Monday or past the sign's dates.
+- `1st` to `5th`, `last`, seasons, and first and last dates allow just the dates described above,
+  in leap years and in others.
 - At every point and minute, the answer and the signs that it names follow from exactly the signs in
   force there, as "How a minute is settled" says. The order of the signs and zones can't change it.
 - Nobody is told that they may park under a ban, or outstay a limit, unless a sign in force outranks
@@ -99,21 +139,29 @@ hold for any signs, zones, holidays and permits, in every run that finishes.
 - In every minute of a period, the signs noted as lifted are just those that are within their hours,
   out of force, and not outranked by a sign in the answer. The note says "permit" if a permit of the
   driver's lifts the sign there, and otherwise "holiday".
+- An audit has each date of its range. It lists a pair, and counts a date, exactly when that date's
+  week flags the pair on that date. It gives just the place that the two share, the first and last of
+  those dates, and just the minutes of each in which both bind a driver with no permit. Given signs
+  in order of id, the pairs are in that order and none is listed twice.
 
 Only tested:
 - Reading the files and the options, which includes turning `when` into hours, giving each sign and
   zone to its curb, and refusing mistakes.
 - The code that chooses the curbs and the drivers, passes them to the proved functions, prints the
-  results in order, and sets the exit code.
+  results in order, and sets the exit code. That includes adding `(not this week)`, though whether
+  a sign has hours on a given day is proved.
 
 For generated towns and options, what's printed is read back and compared with an independent model,
 and has to be the same when the rows are reversed. A town has two curbs, two zones and up to 12
-signs, each with up to three clauses, and hours that can differ by a minute. The model's week is
-always the same one, so other weeks, the layout and the error messages are tested by examples. The
-reading of headers, rows, quotes, zones and the parts of `when` is also tested on generated input.
+signs, each with up to three clauses, and hours that can differ by a minute. It's in one of seven
+weeks, which take in New Year and both ends of February, and is audited for up to 70 dates from
+there. Other dates, a week's layout and the error messages are tested by examples. The reading of
+headers, rows, quotes, zones and the parts of `when` is also tested on generated input.
 
 A city of 100,000 signs takes a few seconds. Time grows with the square of the signs on any one
-curb, so that 10,000 on a single curb take about a second, and 40,000 about 15.
+curb, so that 10,000 on a single curb take about a second, and 40,000 about 15. A year's
+audit of 100,000 signs takes about a second, and longer with more conflicts or dates: about 7 seconds
+if 450,000 pairs disagree all year.
 
 Indexes and arithmetic that aren't proved safe are checked at run time, as is the rule that a span
 or a run of hours begins before it ends.

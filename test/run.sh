@@ -26,6 +26,9 @@ expect_text out 'Elm St north, 15 to 90'
 expect_exit 1 "$PROGRAM" "$example" --week 2027-01-20 --conflicts
 expect_text out 'CONFLICT at Market St east, 50 to 80: M2 and M3'
 
+expect_exit 1 "$PROGRAM" "$example" --from 2027-01-01 --to 2027-12-31 --curb 'Elm St north'
+expect_text out 'They disagree on 16 dates:'
+
 if [ -w /dev/full ]; then
   expect_exit 3 sh -c '"$0" "$1" --week 2027-01-20 > /dev/full' "$PROGRAM" "$example"
   expect_text err 'the output is incomplete'
