@@ -89,10 +89,6 @@ proof fn other_days_make_no_difference(first: Sign, second: Sign, days: [Day]) {
     shared_days(first, second, days.filter(day => first.has_hours_on(day))),
     shared_days(first, second, days),
   )
-
-  prove every day in days {
-    if first.meets(second, day) { first.has_hours_on(day) }
-  }
 }
 
 // The days that have a minute in which both signs are in force.

@@ -142,6 +142,7 @@ pub proof fn audit_agrees_with_week(
 
   claim counts_date(audited, a, b, days, day) == flags_date(found, a, b, day)
 
+  // The audit and the week see the same Day, with the same holidays and the same night before.
   prove week[day.date.weekday() - 1] == day
 
   audit_counts_disagreements(curb.signs, days, day, a, b, audited)
@@ -160,14 +161,8 @@ proof fn audit_counts_disagreements(
 
   claim counts_date(audited, a, b, days, day) == disagree_on(signs, a, b, day)
 
-  prove every finding in audited { is_accurate(finding, days) }
-  prove a.meets(b, day) == b.meets(a, day)
-  prove contradict(a, b) == contradict(b, a)
-
   if disagree_on(signs, a, b, day) {
     prove shared_days(a, b, days).has(day) and shared_days(b, a, days).has(day)
-    prove a != b
-    prove any finding in audited { is_about(finding, a, b) }
   }
 }
 
@@ -184,7 +179,6 @@ proof fn week_flags_disagreements(
 
   claim flags_date(found, a, b, day) == disagree_on(signs, a, b, day)
 
-  prove misses_nothing(found, signs, week)
   prove every conflict in found { is_real(conflict, week) }
   prove every other in week {
     if other.weekday == day.weekday { other == day }

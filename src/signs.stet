@@ -75,14 +75,11 @@ pub fn Sign.is_scheduled(self, day: Day, minute: Minute) -> Bool {
 pub fn Sign.has_hours_on(self, day: Day) -> Bool {
   claim result == any minute in 0..1440 { @is_scheduled(day, minute) }
 
+  // A window that begins today has its own start as such a minute.
   prove every window in @windows {
     if window.begins_today_and_covers(@dates, day, window.start) {
       @is_scheduled(day, window.start)
     }
-  }
-
-  prove every window in @windows {
-    if window.began_yesterday_and_covers(@dates, day, 0) { @is_scheduled(day, 0) }
   }
 
   @windows.any(window => {
