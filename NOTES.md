@@ -1,7 +1,11 @@
 # Notes
 
 ## Open questions for the owner
-None.
+- Should a grace period cover flagged time? Signs can disagree while the timetable reads
+  `no parking`: under a higher ban, or as two rival bans. `--grace` as it was asked for would show
+  those minutes as `park, grace period`, but SPEC.md and rule 6 say that flagged time is never shown
+  as legal parking. The rule is kept, so they still read `no parking`. Staff who rule on a ticket
+  from such a time won't see a grace period, and will find the signs in the list of conflicts.
 
 ## Rules that must always hold
 1. Every minute on every stretch has exactly one answer for a given driver.
@@ -27,12 +31,21 @@ None.
 12. Stretches and drivers are the same in every week, whatever the signs' dates.
 13. An audit agrees with the weekly reports: it lists a pair, and counts a date in its range, exactly
     when that date's week flags the pair on that date.
+14. A grace period comes only straight after time in which that driver could park, and never lasts
+    longer than the minutes given.
+15. `--grace` changes only the first minutes of a ban in a timetable, whose rows keep their signs and
+    notes. Without it there's no grace period.
 
 ## Other rules
 - Times are those on the city's clocks, so every day has 24 hours, even when the clocks change.
 - Hours include their start and not their end, and so do distances. Signs that only touch don't
   conflict.
 - A time limit is shown as the sign states it. It isn't shortened because a ban is about to begin.
+- A grace period ends at the first minute in which two signs that bind the driver disagree, and
+  doesn't resume when they stop. So a ban that begins in such a minute has none, and nor has one that
+  follows `CONFLICT: do not park`.
+- Monday's grace period is the rest of the one that the week before shows on its Sunday, so it can
+  depend on a holiday on that Saturday, which the heading doesn't list.
 - Conflicts are listed for each two signs, for a driver with no permit, whatever `--permit` says.
   `--curb` narrows them, and the exit code with them.
 - A holiday counts only on the dates that are listed. A year with none gets no warning.
@@ -50,7 +63,8 @@ None.
 - A line break in a cell is an LF or a CR, and is refused even in a row that's otherwise blank.
 - A point is always a decimal point: a distance of `1.200` is 1.2, and `park 1.30h` is 1h18m.
 - A file that's a link to somewhere outside the folder is refused.
-- Giving `--curb`, `--week`, `--from` or `--to` twice is refused.
+- Giving `--curb`, `--week`, `--from`, `--to` or `--grace` twice is refused. A wrong `--grace` is
+  refused even with `--conflicts` or in an audit.
 - A season's month has three letters and its day one or two digits. It's quoted as `Apr 1 to Nov 30`
   however it was written. `Feb 29 to Feb 29` runs on that day in a leap year.
 - A sign whose days, season and dates never meet is accepted, and is `(not this week)` every week.
