@@ -19,6 +19,11 @@ fn are_rival_bans(a: Sign, b: Sign) -> Bool {
     and b.except_permits.any(permit => not a.except_permits.has(permit))
 }
 
+// A ban can be the answer even so, if it outranks the two or they're both bans.
+pub fn is_disputed(in_force: [Frozen<Sign>]) -> Bool {
+  in_force.any(sign => in_force.any(other => disagree(sign, other)))
+}
+
 pub fn decide(in_force: [Frozen<Sign>]) -> Answer {
   // If signs of equal rank disagree, it's never legal to park, whatever else is in force.
   claim if has_disagreement(in_force) { result.verdict is :conflict | :settled(:no_parking) }

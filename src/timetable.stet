@@ -1,6 +1,6 @@
 // Divides a day on one stretch into periods, each with one answer for a given driver.
-import ./answers { Answer, decide, follows_from }
-import ./calendar { Day, Minute, minutes_per_day }
+import ./answers { Answer, decide, follows_from, is_disputed }
+import ./calendar { Day, Holiday, Minute, minutes_per_day }
 import ./curbs { Posting }
 import ./signs { Sign, is_steady, names_holiday, names_permit }
 
@@ -9,9 +9,20 @@ pub type Cause = permit | holiday
 // A sign whose hours are running, and why it doesn't bind the driver.
 pub data Lift { sign: Frozen<Sign>, cause: Cause }
 
-// `lifted` explains an answer. It leaves out any sign that one of the answer's signs outranks.
-pub data Period { start: Minute, end: Int, answer: Answer, lifted: List<Lift> }
+// `lifted` explains an answer. It leaves out any sign that one of the answer's signs outranks. In a
+// grace period the answer is still the ban, which the driver has until the end of it to obey.
+pub data Period { start: Minute, end: Int, answer: Answer, lifted: List<Lift>, is_grace: Bool }
   where start < end <= minutes_per_day
+
+pub type GraceMinutes = Int where 1 <= it <= 60
+
+// The time that drivers get to move on one day. A grace period may have begun on its `eve`.
+pub data Grace { minutes: GraceMinutes, eve: Day }
+
+pub fn Grace.new(minutes: GraceMinutes, day: Day, holidays: [Holiday]) -> Grace {
+  yesterday = day.yesterday else panic("no week has the calendar's first day")
+  Grace { minutes, eve: Day(yesterday, holidays) }
+}
 
 fn answer_at(signs: [Frozen<Sign>], permits: [Text], day: Day, minute: Minute) -> Answer {
   // The minute is settled from exactly the signs in force, whatever their rules.
@@ -80,8 +91,29 @@ fn next_change(signs: [Frozen<Sign>], day: Day, minute: Minute) -> Int {
   next
 }
 
+// Returns when the driver's time to move runs out, for a ban that's the answer at `minute`. That's
+// after `minute` only in a grace period. The eve's minutes count as negative.
+fn Grace.deadline(self, signs: [Frozen<Sign>], permits: [Text], day: Day, minute: Minute) -> Int {
+  var at = minute - @minutes, deadline = at
+  while at <= minute {
+    midnight = if at < 0 { -minutes_per_day } else { 0 }
+    its_day = if at < 0 { @eve } else { day }
+    in_force = signs.filter(sign => sign.is_in_force(permits, its_day, at - midnight))
+    next = midnight + next_change(signs, its_day, at - midnight)
+    if decide(in_force).verdict is :settled(:limited(_) | :unlimited) {
+      deadline = next + @minutes
+    } else if at < deadline and is_disputed(in_force) {
+      deadline = at  // Flagged time is never shown as legal parking.
+    }
+
+    at = next
+  }
+
+  deadline
+}
+
 // Returns the day's periods for a driver who holds these permits, whether or not they count here.
-pub fn periods_for(posting: Posting, held: [Text], day: Day) -> List<Period> {
+pub fn periods_for(posting: Posting, held: [Text], day: Day, grace: Grace? = none) -> List<Period> {
   claim fills_the_day(result)
 
   // A permit lifts a sign only if the sign names it and the place is in its zone.
@@ -109,11 +141,11 @@ pub fn periods_for(posting: Posting, held: [Text], day: Day) -> List<Period> {
     )
   }
 
-  periods(posting.signs, permits, day)
+  periods(posting.signs, permits, day, grace)
 }
 
 // This trusts that all of the permits count here, so other modules have to use `periods_for`.
-fn periods(signs: [Frozen<Sign>], permits: [Text], day: Day) -> List<Period> {
+fn periods(signs: [Frozen<Sign>], permits: [Text], day: Day, grace: Grace? = none) -> List<Period> {
   claim fills_the_day(result)
 
   // A period's answer is right for every minute of it, though it's worked out only for the first.
@@ -135,8 +167,16 @@ fn periods(signs: [Frozen<Sign>], permits: [Text], day: Day) -> List<Period> {
       }
     }
 
-    end = next_change(signs, day, start)
     answer = answer_at(signs, permits, day, start)
+    deadline = if grace is some(given) and answer.verdict is :settled(:no_parking) {
+      given.deadline(signs, permits, day, start)
+    } else {
+      start
+    }
+
+    is_grace = start < deadline
+    change = next_change(signs, day, start)
+    end = if is_grace { min(change, deadline) } else { change }
     prove every minute in start..end { answer == answer_at(signs, permits, day, minute) } by {
       answer_is_steady(signs, permits, day, start, end, minute)
     }
@@ -146,10 +186,13 @@ fn periods(signs: [Frozen<Sign>], permits: [Text], day: Day) -> List<Period> {
       notes_the_right_signs(lifted, answer, signs, permits, day, minute)
     }
 
-    if day_so_far.last() is some(last) and last.answer == answer and last.lifted == lifted {
+    if day_so_far.last() is some(last)
+        and last.answer == answer
+        and last.lifted == lifted
+        and last.is_grace == is_grace {
       day_so_far[day_so_far.size - 1].end = end
     } else {
-      day_so_far.push(Period { start, end, answer, lifted })
+      day_so_far.push(Period { start, end, answer, lifted, is_grace })
     }
 
     start = end
