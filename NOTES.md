@@ -64,7 +64,7 @@
 - A point is always a decimal point: a distance of `1.200` is 1.2, and `park 1.30h` is 1h18m.
 - A file that's a link to somewhere outside the folder is refused.
 - Giving `--curb`, `--week`, `--from`, `--to` or `--grace` twice is refused. A wrong `--grace` is
-  refused even with `--conflicts` or in an audit.
+  refused even with `--conflicts` or in an audit. `05` and `+5` are read as 5.
 - A season's month has three letters and its day one or two digits. It's quoted as `Apr 1 to Nov 30`
   however it was written. `Feb 29 to Feb 29` runs on that day in a leap year.
 - A sign whose days, season and dates never meet is accepted, and is `(not this week)` every week.

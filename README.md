@@ -6,6 +6,7 @@ signs that contradict each other, in one week or over a range of dates.
     stet build
     tmp/main example --week 2027-01-20
     tmp/main example --week 2027-01-20 --curb "Elm St north" --permit A
+    tmp/main example --week 2027-01-20 --grace 5
     tmp/main example --week 2027-01-20 --conflicts
     tmp/main example --from 2027-01-01 --to 2027-12-31 --curb "Elm St north"
 
@@ -15,6 +16,7 @@ signs that contradict each other, in one week or over a range of dates.
 | `--from DATE --to DATE` | In place of `--week`, audit these dates. Both are included, and there may be up to 3,660. |
 | `--curb NAME` | Only this curb. |
 | `--permit ZONE` | Answer for a driver with this permit. Repeat it for one who has several. Without it, a stretch has a timetable for no permit, and one for each permit that counts there. |
+| `--grace MINUTES` | Show the first 1 to 60 minutes of a ban as a [grace period](#grace-periods). |
 | `--conflicts` | Only the conflicts, without the timetables. |
 
 A row has the days, the hours, the answer and the signs that say so. The conflicts come last.
@@ -31,9 +33,9 @@ A row has the days, the hours, the answer and the signs that say so. The conflic
       They disagree:
         Tue-Fri  09:00-10:00
 
-An **audit** lists each pair that conflicts in the range once, with no timetables, so `--permit` and
-`--conflicts` change nothing in it. A date counts if the two disagree in any minute of it, which
-makes a night across midnight two dates. The last command above prints:
+An **audit** lists each pair that conflicts in the range once, with no timetables, so `--permit`,
+`--grace` and `--conflicts` change nothing in it. A date counts if the two disagree in any minute of
+it, which makes a night across midnight two dates. The last command above prints:
 
     Audit of Fri 2027-01-01 to Fri 2027-12-31
 
@@ -109,6 +111,20 @@ Two signs disagree if their rules differ, even just in their limits. Two bans al
 excepts a permit that the other doesn't, as "permit A only" and "permit B only" do, whether or not
 the permits are valid there. Other exceptions make no disagreement: a ban that excepts A agrees with
 one that excepts A and B, or nobody, and so do bans that differ only in their holidays.
+
+### Grace periods
+With `--grace 5`, when a driver's answer changes from parking to `no parking`, the first five minutes
+are a grace period. Its row has the signs and notes that it would have had without the option.
+
+    08:00-09:00  park 2h             E2
+    09:00-09:05  park, grace period  E3
+    09:05-11:00  no parking          E3
+
+It ends early if the ban does. A ban that follows straight on from another gets no new one, though
+one that's running goes on. Midnight neither starts nor ends one, even at the start of the week.
+
+**Flagged time is never a grace period,** even where it reads `no parking`, unless the driver's
+permit lifts one of the two signs. A grace period ends where such time begins, and doesn't resume.
 
 ## What's proved, and what's only tested
 The proofs begin once the files have been read, and stop before anything is put into words. They

@@ -15,16 +15,18 @@ import ./curbs { Curb }
 import ./inventory
 import ./report
 import ./sheets
+import ./timetable { Grace, GraceMinutes }
 
 // Prints a week's parking timetable for each stretch of curb, and exits with 1 if signs conflict.
 data Options {
-  folder: cli.File,    // has curbs.csv, precedence.csv, zones.csv, holidays.csv and signs.csv
-  week: time.Date?,    // any date in the week, which runs from Monday to Sunday
-  from: time.Date?,    // in place of --week, list the conflicts from this date
-  to: time.Date?,      // the last date of that audit
-  curb: Text?,         // show only this curb
-  permit: List<Text>,  // answer only for a driver who has all of these permits
-  conflicts: Bool,     // leave out the timetables
+  folder: cli.File,      // has curbs.csv, precedence.csv, zones.csv, holidays.csv and signs.csv
+  week: time.Date?,      // any date in the week, which runs from Monday to Sunday
+  from: time.Date?,      // in place of --week, list the conflicts from this date
+  to: time.Date?,        // the last date of that audit
+  curb: Text?,           // show only this curb
+  permit: List<Text>,    // answer only for a driver who has all of these permits
+  grace: GraceMinutes?,  // show this many minutes at the start of a ban as a grace period
+  conflicts: Bool,       // leave out the timetables
 }
 
 Options is cli.Cli {
@@ -33,7 +35,8 @@ Options is cli.Cli {
   from as "--from YYYY-MM-DD",
   to as "--to YYYY-MM-DD",
   curb as "--curb NAME",
-  permit as "--permit ZONE"
+  permit as "--permit ZONE",
+  grace as "--grace MINUTES"
 }
 
 type Failure = bad_input(List<Text>) | output_lost(Text)
@@ -99,7 +102,10 @@ fn run(options: Options) -> u8 {
   }
 
   conflict_count = match scope {
-    :week(_) => print_week(city.curbs, days, permits, options.conflicts)
+    :week(_) => {
+      graces = days.map(day => options.grace.map(minutes => Grace(minutes, day, city.holidays)))
+      print_week(city.curbs, days, graces, permits, options.conflicts)
+    }
     :range(_, _) => print_audit(city.curbs, days)
   } catch e {
     fail Failure.output_lost("the output is incomplete: {e}")
@@ -109,7 +115,13 @@ fn run(options: Options) -> u8 {
 }
 
 // Returns the number of conflicts.
-fn print_week(curbs: [Curb], week: [Day], permits: [Text], only_conflicts: Bool) -> Int {
+fn print_week(
+  curbs: [Curb],
+  week: [Day],
+  graces: [Grace?],
+  permits: [Text],
+  only_conflicts: Bool,
+) -> Int {
   flagged = curbs.map(curb => conflicts.find(curb.signs, week))
   conflict_count = flagged.sum(found => found.size)
   io.with_stdout(add => {
@@ -117,7 +129,7 @@ fn print_week(curbs: [Curb], week: [Day], permits: [Text], only_conflicts: Bool)
     if not only_conflicts {
       for curb in curbs {
         for stretch in curb.stretches() {
-          add(report.stretch_text(curb.name, stretch, week, permits))
+          add(report.stretch_text(curb.name, stretch, week, graces, permits))
         }
       }
     }

@@ -8,7 +8,7 @@ import ./conflicts { Conflict }
 import ./curbs { Posting, Stretch }
 import ./notation { days_text, distance_text, hours_text, rule_text, season_text }
 import ./signs { Sign, Span }
-import ./timetable { Period, periods_for }
+import ./timetable { Grace, Period, periods_for }
 
 pub fn heading(week: [Day]) -> Text {
   monday = week[0]
@@ -28,8 +28,14 @@ pub fn audit_heading(days: [Day]) -> Text {
 fn date_text(date: time.Date) -> Text { "{weekday_names[date.weekday() - 1]} {date}" }
 
 // With no `permits`, there's a timetable for a driver without one, and one for each permit that
-// counts on the stretch.
-pub fn stretch_text(curb: Str, stretch: Stretch, week: [Day], permits: [Text]) -> Text {
+// counts on the stretch. `graces` has an item for each day of the week.
+pub fn stretch_text(
+  curb: Str,
+  stretch: Stretch,
+  week: [Day],
+  graces: [Grace?],
+  permits: [Text],
+) -> Text {
   posting = stretch.posting
   zones = posting.zones
   var text = "\n{place_text(curb, stretch.span)}\n"
@@ -39,14 +45,14 @@ pub fn stretch_text(curb: Str, stretch: Stretch, week: [Day], permits: [Text]) -
   }
 
   if not permits.is_empty() {
-    text.add(week_text("With permit {permits.join(" and ")}", posting, permits, week))
+    text.add(week_text("With permit {permits.join(" and ")}", posting, permits, week, graces))
   } else if zones.is_empty() {
-    text.add(week_text("Every driver", posting, [], week))
+    text.add(week_text("Every driver", posting, [], week, graces))
   } else {
-    text.add(week_text("Without permit {zones.join(" or ")}", posting, [], week))
+    text.add(week_text("Without permit {zones.join(" or ")}", posting, [], week, graces))
     alone = if zones.size > 1 { " alone" } else { "" }
     for zone in zones {
-      text.add(week_text("With permit {zone}{alone}", posting, [zone], week))
+      text.add(week_text("With permit {zone}{alone}", posting, [zone], week, graces))
     }
   }
 
@@ -109,9 +115,10 @@ fn sign_text(sign: Sign, valid_permits: [Text]) -> Text {
   "{sign.id} ({sign.kind}, rank {sign.rank}): {rule_text(sign.rule)}, {when}{except}"
 }
 
-fn week_text(driver: Str, posting: Posting, held: [Text], week: [Day]) -> Text {
+fn week_text(driver: Str, posting: Posting, held: [Text], week: [Day], graces: [Grace?]) -> Text {
   days = week.map(day => {
-    rows = periods_for(posting, held, day).map(period => period_cells(period))
+    rows =
+      periods_for(posting, held, day, graces[day.weekday - 1]).map(period => period_cells(period))
     DayRows { weekday: day.weekday, rows }
   })
 
@@ -145,7 +152,13 @@ fn period_cells(period: Period) -> List<Text> {
   lifts = period.lifted.map(lift => "{lift.cause.name} lifts {lift.sign.id}")
   if not lifts.is_empty() { reason.add(" ({lifts.join(", ")})") }
 
-  [hours_text(period.start, period.end), verdict_text(period.answer.verdict), reason]
+  verdict: Text = if period.is_grace {
+    "park, grace period"
+  } else {
+    verdict_text(period.answer.verdict)
+  }
+
+  [hours_text(period.start, period.end), verdict, reason]
 }
 
 fn verdict_text(verdict: Verdict) -> Text {
