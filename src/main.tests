@@ -1,6 +1,6 @@
 // These tests run the real main on a simulated machine, which has the example city in city/.
 import server/scenarios { CommandResult, run_command, start_command, write_file }
-import ./model { Audit, Request, Town }
+import ./model { Audit, Request, TimeToMove, Town }
 import ./samples { line_break }
 
 const example = embed "../example/"
@@ -978,6 +978,21 @@ test "a town of calendar signs matches the model" (town: Town, request: Request)
   with_city(() => {
     expect_model(town, request)
     expect_model(town.with_permit_bans(), Request {})
+  })
+}
+
+test "grace periods match the model" (drawn: Town, grace: TimeToMove) with scenarios {
+  with_city(() => {
+    town = drawn.near_midnight()
+    expect_model(town, Request { grace })
+    expect_model(town.undated(), Request { grace })
+  })
+}
+
+test "grace periods match the model in a town of permit bans" (drawn: Town, grace: TimeToMove)
+    with scenarios {
+  with_city(() => {
+    expect_model(drawn.near_midnight().undated().with_permit_bans(), Request { grace })
   })
 }
 

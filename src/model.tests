@@ -63,9 +63,12 @@ pub data Town {
   zone_a: Places,
   week: Week,
   feasts: [Feast; 8],
+  saturday_before: Feast,
   morning: Morning,
   afternoon: Afternoon,
 }
+
+pub type TimeToMove = Int where 1 <= it <= 60
 
 // What the command line asks for.
 pub data Request {
@@ -74,6 +77,7 @@ pub data Request {
   holds_a: Bool = false,
   holds_b: Bool = false,
   only_conflicts: Bool = false,
+  grace: TimeToMove? = none,
 }
 
 // An audit's first day and its number of days, which may run on for weeks after the town's own.
@@ -105,6 +109,7 @@ pub fn Request.options(self, town: Town, audit: Audit? = none) -> Text {
   if @holds_a { options.add(" --permit A") }
   if @holds_b { options.add(" --permit B") }
   if @only_conflicts { options.add(" --conflicts") }
+  if @grace is some(minutes) { options.add(" --grace {minutes}") }
   options
 }
 
@@ -112,10 +117,16 @@ fn id_text(id: Int) -> Text { "S{id.zero_pad(2)}" }
 
 // The times at which the slots begin and end. Three slots last a minute, so that a slip of one
 // shows.
+fn Town.edges(self) -> List<Int> { [0, 1, @morning, @morning + 1, @afternoon, 1439, 1440] }
+
 fn Town.times(self) -> List<Text> {
-  [0, 1, @morning, @morning + 1, @afternoon, 1439, 1440].map(minute => {
-    "{(minute / 60).zero_pad(2)}:{(minute % 60).zero_pad(2)}"
-  })
+  @edges().map(minute => "{(minute / 60).zero_pad(2)}:{(minute % 60).zero_pad(2)}")
+}
+
+// Names a slot, or the part of it between these minutes of its day.
+fn Town.slot_text(self, slot: Int, from: Int, to: Int) -> Text {
+  edges = @edges()
+  if (from, to) == (edges[slot % 6], edges[slot % 6 + 1]) { "{slot}" } else { "{slot}:{from}-{to}" }
 }
 
 fn Days.text(self) -> Text {
@@ -208,11 +219,21 @@ pub fn Town.with_permit_bans(self) -> Town {
   Town { ..self, signs }
 }
 
+// A grace period seldom spans a drawn town's long slots, so this moves all but one to within half
+// an hour of midnight.
+pub fn Town.near_midnight(self) -> Town {
+  Town { ..self, morning: 2 + @morning % 28, afternoon: 1438 - @afternoon % 28 }
+}
+
 // Returns each file's name and text, with the rows in order or backward.
 pub fn Town.files(self, backward: Bool) -> List<(Text, Text)> {
   var holidays: List<Text> = ["date,holiday", "2026-04-01,spring", "2029-01-12,fall"]
   for day, feast in @feasts {
     if feast != :ordinary { holidays.push("{@week.date_text(day)},{feast.name}") }
+  }
+
+  if @saturday_before != :ordinary {
+    holidays.push("{@week.date_text(-1)},{@saturday_before.name}")
   }
 
   var signs: List<Text> = ["id,curb,from,to,kind,rule,when,except_permits,except_holidays"]
@@ -241,8 +262,8 @@ pub fn Town.files(self, backward: Bool) -> List<(Text, Text)> {
 // Paints the slots in which a sign applies, by walking on from each day that it starts on.
 fn Town.paint(self, sign: ModelSign, last_day: Int = 7) -> Set<Int> {
   var painted = Set<Int>()
-  for day in 0..=last_day {
-    feast = if day < 8 { @feasts[day] } else { Feast.ordinary }
+  for day in -1..=last_day {
+    feast = if day < 0 { @saturday_before } else if day < 8 { @feasts[day] } else { Feast.ordinary }
     if sign.lift is :on_holidays | :on_both and feast != :ordinary { continue }
     if sign.lift == :in_spring and feast == :spring { continue }
     if not sign.limits.have(@week, day) { continue }
@@ -254,7 +275,7 @@ fn Town.paint(self, sign: ModelSign, last_day: Int = 7) -> Set<Int> {
       for run in clause.runs.map(run => run.writable()) {
         var slot = day * 6 + run.first
         painted.add(slot)
-        while slot % 6 != run.last {
+        while slot.floor_mod(6) != run.last {
           slot += 1
           painted.add(slot)
         }
@@ -322,6 +343,29 @@ fn Town.answer_text(self, running: [Int], excused: [Int], on_holiday: [Int]) -> 
   if notes.is_empty() { "{verdict}/{reason}" } else { "{verdict}/{reason} ({notes.join(", ")})" }
 }
 
+// Returns how many minutes of each slot are a grace period, given the signs that bind the driver in
+// each. It goes through every minute from the Sunday before.
+fn Town.grace_minutes(self, binding: [List<Int>], grace: Int) -> List<Int> {
+  edges = @edges()
+  var counts = List.filled(48, 0), since_parking: Int? = none
+  for slot, ids in binding {
+    may_park = @answer(ids).0.starts_with("park")
+    is_flagged = ids.any(a => ids.any(b => @clash(a, b)))
+    for _ in edges[slot % 6]..edges[slot % 6 + 1] {
+      if is_flagged {
+        since_parking = none
+      } else if may_park {
+        since_parking = 0
+      } else if since_parking is some(minutes) {
+        since_parking = minutes + 1
+        if minutes < grace { counts[slot] += 1 }
+      }
+    }
+  }
+
+  counts
+}
+
 // The line that describes a sign, above a timetable or a conflict.
 fn Town.description(self, id: Int, is_outside_zone_a: Bool) -> Text {
   sign = @signs[id]
@@ -348,9 +392,10 @@ fn Town.usual_drivers(self, street: Street, unit: Int) -> List<Text> {
 
 // Returns a line for each stretch, in order, and one for each driver's answer at each unit and
 // slot.
-fn Town.timetable_facts(self, streets: [Street], held: Str) -> List<Text> {
+fn Town.timetable_facts(self, streets: [Street], held: Str, grace: Int) -> List<Text> {
   painted = @signs.map(sign => @paint(sign))
   scheduled = @signs.map(sign => @paint(ModelSign { ..sign, lift: :on_no_day }))
+  edges = @edges()
   var facts = List<Text>(), stretch_count = 0
   for street in streets {
     for unit in 0..4 {
@@ -372,10 +417,25 @@ fn Town.timetable_facts(self, streets: [Street], held: Str) -> List<Text> {
       drivers: List<Text> = if held.is_empty() { usual } else { [held] }
       for permits in drivers {
         excused = here.filter(id => @is_excused(id, street, unit, permits))
+        binding = List.filled_by(48, slot => {
+          here.filter(id => painted[id].has(slot) and not excused.has(id))
+        })
+
+        graced = @grace_minutes(binding, grace)
         for slot in 6..48 {
           running = here.filter(id => scheduled[id].has(slot))
           on_holiday = running.filter(id => not painted[id].has(slot))
-          facts.push("{spot} {slot} [{permits}] {@answer_text(running, excused, on_holiday)}")
+          answer = @answer_text(running, excused, on_holiday)
+          (from, to) = (edges[slot % 6], edges[slot % 6 + 1])
+          cut = from + graced[slot]
+          if from < cut {
+            in_grace = answer.replace("no parking", "park, grace period")
+            facts.push("{spot} {@slot_text(slot, from, cut)} [{permits}] {in_grace}")
+          }
+
+          if cut < to {
+            facts.push("{spot} {@slot_text(slot, cut, to)} [{permits}] {answer}")
+          }
         }
       }
     }
@@ -436,7 +496,7 @@ pub fn Town.facts(self, request: Request) -> List<Text> {
 
   if not request.only_conflicts {
     held = "{if request.holds_a { "A" } else { "" }}{if request.holds_b { "B" } else { "" }}"
-    facts.append(@timetable_facts(streets, held))
+    facts.append(@timetable_facts(streets, held, request.grace else 0))
   }
 
   facts.sorted()
@@ -493,6 +553,13 @@ pub fn Town.audit_report(self, request: Request, audit: Audit) -> (Text, Int) {
 
 fn day_number(name: Str) -> Int { (day_names.find(name) else panic("expected a day")) + 1 }
 
+fn read_minute(clock: Str) -> Int {
+  (some(hour), some(minute)) =
+    (clock[..2].to_int(), clock[3..].to_int()) else panic("expected a time")
+  expect clock.size == 5 and minute < 60
+  hour * 60 + minute
+}
+
 // Reads a place such as "Elm, 0 to 2" into a name for each of its units.
 fn read_spots(place: Str) -> List<Text> {
   (title, span) = place.cut_text(", ")
@@ -506,7 +573,7 @@ fn read_spots(place: Str) -> List<Text> {
 
 // Reads the program's output back into the same lines.
 pub fn Town.printed_facts(self, output: Str, exit_code: Int) -> List<Text> {
-  times = @times()
+  edges = @edges()
   var facts: List<Text> = ["exit code {exit_code}"]
   var spots = List<Text>(), subject = "", days = List<Int>(), stretch_count = 0, conflict_count = 0
   for line in output.lines() {
@@ -543,12 +610,16 @@ pub fn Town.printed_facts(self, output: Str, exit_code: Int) -> List<Text> {
       }
 
       answer = if cells.size > 1 { " {cells[1]}/{cells[2]}" } else { "" }
-      (some(start), some(end)) = (times.find(cells[0][..5]), times.find(cells[0][6..]))
-        else panic("expected the ends of slots")
-      expect start < end
+      (start, end) = (read_minute(cells[0][..5]), read_minute(cells[0][6..]))
+      expect 0 <= start < end <= 1440
       for spot in spots {
         for day in days {
-          for slot in start..end { facts.push("{spot} {day * 6 + slot} {subject}{answer}") }
+          for slot in 0..6 {
+            (from, to) = (max(start, edges[slot]), min(end, edges[slot + 1]))
+            if from < to {
+              facts.push("{spot} {@slot_text(day * 6 + slot, from, to)} {subject}{answer}")
+            }
+          }
         }
       }
     } else {
