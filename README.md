@@ -144,14 +144,19 @@ hold for any signs, zones, holidays, permits and dates, in every run that finish
 - At every point and minute, the answer and the signs that it names follow from exactly the signs in
   force there, as "How a minute is settled" says. The order of the signs and zones can't change it.
 - Nobody is told that they may park under a ban, or outstay a limit, unless a sign in force outranks
-  it. Nobody is given a ban or a limit that no sign in force states.
+  it or it's a grace period. Nobody is given a ban or a limit that no sign in force states.
+- A minute is marked as a grace period exactly when the driver could park in one of the given number
+  of minutes before it, counting the day before, and has had `no parking` ever since, with no two
+  signs that bind them in disagreement. So it comes only straight after parking, and never lasts
+  longer than the minutes given. It keeps the ban's signs and notes. With no minutes, there's none.
 - Any two signs of equal rank that disagree in that week are flagged, with just the place and the
   minutes in which both bind a driver with no permit. Nothing else is flagged, and no pair is flagged
   twice, provided that no sign is listed twice.
 - Two bans of equal rank that each except a permit that the other doesn't are flagged wherever and
   whenever in that week both are in force.
 - If any driver is shown a conflict, each sign in it is flagged there and then. Flagged time is never
-  shown as legal parking, except to a driver whose permit lifts one of the two signs.
+  shown as legal parking or a grace period, except to a driver whose permit lifts one of the two
+  signs.
 - In every minute of a period, the signs noted as lifted are just those that are within their hours,
   out of force, and not outranked by a sign in the answer. The note says "permit" if a permit of the
   driver's lifts the sign there, and otherwise "holiday".
@@ -165,7 +170,7 @@ Only tested:
   zone to its curb, and refusing mistakes.
 - The code that chooses the curbs and the drivers, passes them to the proved functions, prints the
   results in order, and sets the exit code. That includes adding `(not this week)`, though whether
-  a sign has hours on a given day is proved.
+  a sign has hours on a given day is proved, and giving each day the minutes of `--grace`.
 
 For generated towns and options, what's printed is read back and compared with an independent model,
 and has to be the same when the rows are reversed. A town has two curbs, two zones and up to 12

@@ -21,6 +21,8 @@ fn are_rival_bans(a: Sign, b: Sign) -> Bool {
 
 // A ban can be the answer even so, if it outranks the two or they're both bans.
 pub fn is_disputed(in_force: [Frozen<Sign>]) -> Bool {
+  claim result == has_disagreement(in_force)
+
   in_force.any(sign => in_force.any(other => disagree(sign, other)))
 }
 
@@ -29,6 +31,8 @@ pub fn decide(in_force: [Frozen<Sign>]) -> Answer {
   claim if has_disagreement(in_force) { result.verdict is :conflict | :settled(:no_parking) }
 
   claim follows_from(result, in_force)
+  claim (result.verdict is :settled(:limited(_) | :unlimited)) == (standing(in_force) is :may_park)
+  claim if standing(in_force) is :banned { result.verdict is :settled(:no_parking) }
 
   best = in_force.min_by(sign => sign.rank)
     else return Answer { verdict: :settled(:unlimited), signs: [] }
@@ -86,6 +90,19 @@ spec fn has_right_signs(answer: Answer, in_force: [Frozen<Sign>]) -> Bool {
 
 spec fn is_highest(sign: Sign, in_force: [Frozen<Sign>]) -> Bool {
   every other in in_force { sign.rank <= other.rank }
+}
+
+// A driver's minute is `flagged` whenever signs disagree, even if the answer is a ban.
+pub type Standing = may_park | banned | flagged
+
+pub spec fn standing(in_force: [Frozen<Sign>]) -> Standing {
+  if has_disagreement(in_force) {
+    :flagged
+  } else if in_force.size > 0 and is_banned(in_force) {
+    :banned
+  } else {
+    :may_park
+  }
 }
 
 // Signs of equal rank disagree if their rules differ, or if each invites drivers whom the other

@@ -7,15 +7,21 @@ import ./calendar { Day, Holiday, Minute, days_through, week_of }
 import ./conflicts { Conflict, contradict, find, is_between, is_real, lists_minute, misses_nothing }
 import ./curbs { Curb, Stretch, has_its_signs, has_its_zones, have_same_items, permit_counts }
 import ./signs { Distance, Sign }
-import ./timetable { Period, is_excused, is_right_under, periods_for }
+import ./timetable { Grace, Period, is_excused, is_right_under, is_undisputed, periods_for }
 
 pub data Visit { point: Distance, day: Day, minute: Minute, held: List<Text> }
 
 // The timetable's answer is the one that the whole curb's signs and zones give for that very point
 // and minute, however the curb was cut and the day divided.
-pub proof fn timetable_is_right(curb: Curb, visit: Visit, stretch: Stretch, period: Period) {
+pub proof fn timetable_is_right(
+  curb: Curb,
+  visit: Visit,
+  stretch: Stretch,
+  grace: Grace?,
+  period: Period,
+) {
   require curb.stretches().has(stretch) and stretch.span.from <= visit.point < stretch.span.to
-  require periods_for(stretch.posting, visit.held, visit.day).has(period)
+  require periods_for(stretch.posting, visit.held, visit.day, grace).has(period)
   require period.start <= visit.minute < period.end
 
   claim is_right(period.answer, curb, visit)
@@ -118,6 +124,60 @@ pub proof fn flagged_time_is_not_legal(
   if binding.min_by(sign => sign.rank) is some(best) {
     prove every sign in binding { best.rank <= sign.rank }
   }
+}
+
+// Nor is it a grace period, though its answer may be a ban.
+pub proof fn flagged_time_has_no_grace(
+  curb: Curb,
+  week: [Day],
+  visit: Visit,
+  stretch: Stretch,
+  grace: Grace?,
+  period: Period,
+  conflict: Conflict,
+) {
+  require every i, day in week { day.weekday == i + 1 }  // as week_of claims
+  require curb.stretches().has(stretch) and stretch.span.from <= visit.point < stretch.span.to
+  require periods_for(stretch.posting, visit.held, visit.day, grace).has(period)
+  require week.has(visit.day) and period.start <= visit.minute < period.end
+  require find(curb.signs, week).has(conflict) and covers(conflict, visit)
+  require not has_valid_permit(conflict.first, curb, visit)
+  require not has_valid_permit(conflict.second, curb, visit)
+
+  claim not period.is_grace
+
+  prove is_real(conflict, week)
+  prove every day in week {
+    if day.weekday == visit.day.weekday { day == visit.day }
+  }
+
+  prove binds(conflict.first, curb, visit) and binds(conflict.second, curb, visit)
+
+  disagreement_shows_on_stretch(curb, visit, stretch, conflict.first, conflict.second)
+}
+
+proof fn disagreement_shows_on_stretch(
+  curb: Curb,
+  visit: Visit,
+  stretch: Stretch,
+  a: Frozen<Sign>,
+  b: Frozen<Sign>,
+) {
+  require has_its_signs(stretch, curb.signs) and has_its_zones(stretch, curb.zones)
+  require stretch.span.from <= visit.point < stretch.span.to
+  require curb.signs.has(a) and curb.signs.has(b) and are_at_odds(a, b)
+  require binds(a, curb, visit) and binds(b, curb, visit)
+
+  claim not is_undisputed(stretch.posting, visit.held, visit.day, visit.minute)
+
+  posting = stretch.posting
+  prove every name: Text {
+    posting.zones.has(name) == permit_counts(name, visit.point, posting.signs, curb.zones)
+  }
+
+  prove posting.signs.has(a) and posting.signs.has(b)
+  prove not is_excused(a, posting.zones, visit.held)
+    and not is_excused(b, posting.zones, visit.held)
 }
 
 // An audit lists a pair, and counts one of its dates, exactly when that date's week flags the pair

@@ -1,6 +1,6 @@
 // Divides a day on one stretch into periods, each with one answer for a given driver.
-import ./answers { Answer, decide, follows_from, is_disputed }
-import ./calendar { Day, Holiday, Minute, minutes_per_day }
+import ./answers { Answer, Standing, decide, follows_from, is_disputed, standing }
+import ./calendar { Day, Holiday, Minute, is_true_to_calendar, minutes_per_day }
 import ./curbs { Posting }
 import ./signs { Sign, is_steady, names_holiday, names_permit }
 
@@ -20,6 +20,9 @@ pub type GraceMinutes = Int where 1 <= it <= 60
 pub data Grace { minutes: GraceMinutes, eve: Day }
 
 pub fn Grace.new(minutes: GraceMinutes, day: Day, holidays: [Holiday]) -> Grace {
+  claim result.minutes == minutes and day.yesterday == result.eve.date
+  claim is_true_to_calendar(result.eve, holidays)
+
   yesterday = day.yesterday else panic("no week has the calendar's first day")
   Grace { minutes, eve: Day(yesterday, holidays) }
 }
@@ -94,15 +97,51 @@ fn next_change(signs: [Frozen<Sign>], day: Day, minute: Minute) -> Int {
 // Returns when the driver's time to move runs out, for a ban that's the answer at `minute`. That's
 // after `minute` only in a grace period. The eve's minutes count as negative.
 fn Grace.deadline(self, signs: [Frozen<Sign>], permits: [Text], day: Day, minute: Minute) -> Int {
+  // For as long as the driver stays banned, grace is due in just the minutes before the deadline.
+  claim every later in minute..1440 {
+    if stays_banned(self, signs, permits, day, minute, later + 1) {
+      is_due(self, signs, permits, day, later) == (later < result)
+    }
+  }
+
+  claim if standing_at(self, signs, permits, day, minute) is :flagged { result <= minute }
+  claim if standing_at(self, signs, permits, day, minute) is :banned { result <= minute + @minutes }
+
   var at = minute - @minutes, deadline = at
   while at <= minute {
+    invariant minute - @minutes <= at <= 1440
+    invariant every later in minute..at {
+      standing_at(self, signs, permits, day, later)
+        == standing_at(self, signs, permits, day, minute)
+    }
+
+    // Any time that's left was earned by the last minute of parking, with only bans since.
+    invariant if minute < deadline {
+      deadline - @minutes <= at
+        and standing_at(self, signs, permits, day, deadline - @minutes - 1) is :may_park
+        and stays_banned(self, signs, permits, day, deadline - @minutes, at)
+    }
+
+    invariant every parked in minute - @minutes..at {
+      if standing_at(self, signs, permits, day, parked) is :may_park
+          and stays_banned(self, signs, permits, day, parked + 1, at) {
+        parked + @minutes < deadline
+      }
+    }
+
     midnight = if at < 0 { -minutes_per_day } else { 0 }
     its_day = if at < 0 { @eve } else { day }
     in_force = signs.filter(sign => sign.is_in_force(permits, its_day, at - midnight))
     next = midnight + next_change(signs, its_day, at - midnight)
+    proof standing_is_steady(self, signs, permits, day, its_day, midnight, at, next)
+    prove standing_at(self, signs, permits, day, at) == standing(in_force)
     if decide(in_force).verdict is :settled(:limited(_) | :unlimited) {
       deadline = next + @minutes
     } else if at < deadline and is_disputed(in_force) {
+      prove every parked in minute - @minutes..at {
+        not stays_banned(self, signs, permits, day, parked + 1, next)
+      }
+
       deadline = at  // Flagged time is never shown as legal parking.
     }
 
@@ -125,6 +164,24 @@ pub fn periods_for(posting: Posting, held: [Text], day: Day, grace: Grace? = non
 
   claim every period in result {
     has_right_lifts(period, posting.signs, held.filter(permit => posting.zones.has(permit)), day)
+  }
+
+  // Nobody is given time to move while two signs that bind them disagree.
+  claim every period in result {
+    if period.is_grace {
+      every minute in period.start..period.end { is_undisputed(posting, held, day, minute) }
+    }
+  }
+
+  // The grace periods are just the minutes in which one is due, and they're under a ban.
+  claim every period in result {
+    has_right_grace(
+      period,
+      grace,
+      posting.signs,
+      held.filter(permit => posting.zones.has(permit)),
+      day,
+    )
   }
 
   permits = held.filter(permit => posting.zones.has(permit))
@@ -158,6 +215,8 @@ fn periods(signs: [Frozen<Sign>], permits: [Text], day: Day, grace: Grace? = non
   // So are its notes on lifted signs.
   claim every period in result { has_right_lifts(period, signs, permits, day) }
 
+  claim every period in result { has_right_grace(period, grace, signs, permits, day) }
+
   var day_so_far = List<Period>(), start = 0
   while start < minutes_per_day {
     // Lengthening the last period keeps this true, since the answer is the same.
@@ -166,6 +225,8 @@ fn periods(signs: [Frozen<Sign>], permits: [Text], day: Day, grace: Grace? = non
         period.answer == answer_at(signs, permits, day, minute)
       }
     }
+
+    invariant every period in day_so_far { has_right_grace(period, grace, signs, permits, day) }
 
     answer = answer_at(signs, permits, day, start)
     deadline = if grace is some(given) and answer.verdict is :settled(:no_parking) {
@@ -179,6 +240,11 @@ fn periods(signs: [Frozen<Sign>], permits: [Text], day: Day, grace: Grace? = non
     end = if is_grace { min(change, deadline) } else { change }
     prove every minute in start..end { answer == answer_at(signs, permits, day, minute) } by {
       answer_is_steady(signs, permits, day, start, end, minute)
+    }
+
+    if grace is some(given) {
+      proof standing_is_steady(given, signs, permits, day, day, 0, start, end)
+      prove every minute in start..end { is_grace == is_due(given, signs, permits, day, minute) }
     }
 
     lifted = lifted_at(signs, permits, day, start, answer)
@@ -201,6 +267,24 @@ fn periods(signs: [Frozen<Sign>], permits: [Text], day: Day, grace: Grace? = non
   day_so_far
 }
 
+// A minute of grace comes straight after parking or another such minute, and there are never more
+// of them in a row than were given.
+pub proof fn grace_is_brief(
+  grace: Grace,
+  signs: [Frozen<Sign>],
+  permits: [Text],
+  day: Day,
+  minute: Minute,
+) {
+  require is_due(grace, signs, permits, day, minute)
+
+  claim standing_at(grace, signs, permits, day, minute - 1) is :may_park
+    or is_due(grace, signs, permits, day, minute - 1)
+  claim any earlier in minute - grace.minutes..minute {
+    not is_due(grace, signs, permits, day, earlier)
+  }
+}
+
 // The answer stays the same until some sign's hours begin or end.
 proof fn answer_is_steady(
   signs: [Frozen<Sign>],
@@ -216,6 +300,55 @@ proof fn answer_is_steady(
   }
 
   claim answer_at(signs, permits, day, start) == answer_at(signs, permits, day, minute)
+
+  prove every sign in signs {
+    sign.is_in_force(permits, day, start) == sign.is_in_force(permits, day, minute)
+  }
+}
+
+// So does the driver's standing, on the day or its eve.
+proof fn standing_is_steady(
+  grace: Grace,
+  signs: [Frozen<Sign>],
+  permits: [Text],
+  day: Day,
+  its_day: Day,
+  midnight: Int,
+  start: Int,
+  end: Int,
+) {
+  require (midnight == 0 and identical(its_day, day))
+    or (midnight == -1440 and identical(its_day, grace.eve))
+  require midnight <= start < end <= midnight + 1440
+  require every sign in signs {
+    every window in sign.windows { is_steady(window, its_day, start - midnight, end - midnight) }
+  }
+
+  claim every minute in start..end {
+    standing_at(grace, signs, permits, day, minute)
+      == standing_at(grace, signs, permits, day, start)
+  } by {
+    same_signs_bind(signs, permits, its_day, start - midnight, end - midnight, minute - midnight)
+  }
+}
+
+proof fn same_signs_bind(
+  signs: [Frozen<Sign>],
+  permits: [Text],
+  day: Day,
+  start: Minute,
+  end: Int,
+  minute: Minute,
+) {
+  require start <= minute < end
+  require every sign in signs {
+    every window in sign.windows { is_steady(window, day, start, end) }
+  }
+
+  claim identical(
+    signs.filter(sign => sign.is_in_force(permits, day, start)),
+    signs.filter(sign => sign.is_in_force(permits, day, minute)),
+  )
 
   prove every sign in signs {
     sign.is_in_force(permits, day, start) == sign.is_in_force(permits, day, minute)
@@ -240,6 +373,12 @@ pub spec fn is_right_under(
   follows_from(answer, posting.signs.filter(sign => {
     sign.is_in_force([], day, minute) and not is_excused(sign, posting.zones, held)
   }))
+}
+
+pub spec fn is_undisputed(posting: Posting, held: [Text], day: Day, minute: Minute) -> Bool {
+  standing(posting.signs.filter(sign => {
+    sign.is_in_force([], day, minute) and not is_excused(sign, posting.zones, held)
+  })) is not :flagged
 }
 
 pub spec fn is_excused(sign: Sign, zones: [Text], held: [Text]) -> Bool {
@@ -292,4 +431,60 @@ spec fn is_true(lift: Lift, permits: [Text], day: Day, minute: Minute) -> Bool {
         and (names_holiday(lift.sign, day.holidays)
           or names_holiday(lift.sign, day.holidays_yesterday))
     }
+}
+
+spec fn has_right_grace(
+  period: Period,
+  grace: Grace?,
+  signs: [Frozen<Sign>],
+  permits: [Text],
+  day: Day,
+) -> Bool {
+  given = grace else return not period.is_grace
+  (if period.is_grace { period.answer.verdict is :settled(:no_parking) })
+    and every minute in period.start..period.end {
+      period.is_grace == is_due(given, signs, permits, day, minute)
+    }
+}
+
+// The driver could park in one of the last `grace.minutes` minutes, and has been banned ever since.
+spec fn is_due(
+  grace: Grace,
+  signs: [Frozen<Sign>],
+  permits: [Text],
+  day: Day,
+  minute: Int,
+) -> Bool {
+  any parked in minute - grace.minutes..minute {
+    standing_at(grace, signs, permits, day, parked) is :may_park
+      and stays_banned(grace, signs, permits, day, parked + 1, minute + 1)
+  }
+}
+
+spec fn stays_banned(
+  grace: Grace,
+  signs: [Frozen<Sign>],
+  permits: [Text],
+  day: Day,
+  from: Int,
+  to: Int,
+) -> Bool {
+  every minute in from..to { standing_at(grace, signs, permits, day, minute) is :banned }
+}
+
+// A negative minute is on the eve.
+spec fn standing_at(
+  grace: Grace,
+  signs: [Frozen<Sign>],
+  permits: [Text],
+  day: Day,
+  minute: Int,
+) -> Standing {
+  if 0 <= minute < 1440 {
+    standing(signs.filter(sign => sign.is_in_force(permits, day, minute)))
+  } else if -1440 <= minute < 0 {
+    standing(signs.filter(sign => sign.is_in_force(permits, grace.eve, minute + 1440)))
+  } else {
+    :flagged
+  }
 }
