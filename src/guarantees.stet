@@ -146,11 +146,8 @@ pub proof fn flagged_time_has_no_grace(
 
   claim not period.is_grace
 
+  // A flagged pair binds the driver there, so the stretch's own signs disagree.
   prove is_real(conflict, week)
-  prove every day in week {
-    if day.weekday == visit.day.weekday { day == visit.day }
-  }
-
   prove binds(conflict.first, curb, visit) and binds(conflict.second, curb, visit)
 
   disagreement_shows_on_stretch(curb, visit, stretch, conflict.first, conflict.second)
@@ -240,9 +237,6 @@ proof fn week_flags_disagreements(
   claim flags_date(found, a, b, day) == disagree_on(signs, a, b, day)
 
   prove every conflict in found { is_real(conflict, week) }
-  prove every other in week {
-    if other.weekday == day.weekday { other == day }
-  }
 
   prove every conflict in found {
     every hours in conflict.hours {

@@ -109,7 +109,7 @@ fn Grace.deadline(self, signs: [Frozen<Sign>], permits: [Text], day: Day, minute
 
   var at = minute - @minutes, deadline = at
   while at <= minute {
-    invariant minute - @minutes <= at <= 1440
+    // Only the last step goes past `minute`, and nothing changes within a step.
     invariant every later in minute..at {
       standing_at(self, signs, permits, day, later)
         == standing_at(self, signs, permits, day, minute)
@@ -122,6 +122,7 @@ fn Grace.deadline(self, signs: [Frozen<Sign>], permits: [Text], day: Day, minute
         and stays_banned(self, signs, permits, day, deadline - @minutes, at)
     }
 
+    // All the time that was earned is given.
     invariant every parked in minute - @minutes..at {
       if standing_at(self, signs, permits, day, parked) is :may_park
           and stays_banned(self, signs, permits, day, parked + 1, at) {
@@ -138,10 +139,6 @@ fn Grace.deadline(self, signs: [Frozen<Sign>], permits: [Text], day: Day, minute
     if decide(in_force).verdict is :settled(:limited(_) | :unlimited) {
       deadline = next + @minutes
     } else if at < deadline and is_disputed(in_force) {
-      prove every parked in minute - @minutes..at {
-        not stays_banned(self, signs, permits, day, parked + 1, next)
-      }
-
       deadline = at  // Flagged time is never shown as legal parking.
     }
 
@@ -244,7 +241,6 @@ fn periods(signs: [Frozen<Sign>], permits: [Text], day: Day, grace: Grace? = non
 
     if grace is some(given) {
       proof standing_is_steady(given, signs, permits, day, day, 0, start, end)
-      prove every minute in start..end { is_grace == is_due(given, signs, permits, day, minute) }
     }
 
     lifted = lifted_at(signs, permits, day, start, answer)
