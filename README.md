@@ -182,7 +182,8 @@ headers, rows, quotes, zones and the parts of `when` is also tested on generated
 A city of 100,000 signs takes a few seconds. Time grows with the square of the signs on any one
 curb, so that 10,000 on a single curb take about a second, and 40,000 about 15. A year's
 audit of 100,000 signs takes about a second, and longer with more conflicts or dates: about 7 seconds
-if 450,000 pairs disagree all year.
+if 450,000 pairs disagree all year. `--grace` adds about a fifth to a week's report, but much more on
+a stretch with hundreds of bans: 1,000 that begin a minute apart take about 20 seconds.
 
 Indexes and arithmetic that aren't proved safe are checked at run time, as is the rule that a span
 or a run of hours begins before it ends.

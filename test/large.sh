@@ -32,6 +32,10 @@ awk -v header=$header 'BEGIN{
 expect_counts "1 75000 25000"
 expect_counts "1 0 25000" "--from 2027-01-01 --to 2037-01-07"  # the longest audit
 
+# The longest grace period, which is in 32 rows of each curb's five timetables.
+graces=$("$PROGRAM" city --week 2027-01-18 --grace 60 | grep -c 'park, grace period')
+[ "$graces" = 800000 ] || { echo "expected 800000 grace periods, but got $graces"; exit 1; }
+
 # 100,000 signs on 1,000 curbs, each of which gives way to the next after three days. The two
 # overlap on one date, and no others ever do.
 awk 'BEGIN{print "curb,length"; for(i=0;i<1000;i++) print "curb " i ",100"}' > city/curbs.csv
@@ -59,3 +63,4 @@ awk -v header=$header 'BEGIN{
   for(i=0;i<5000;i++) print "s" i ",curb 0," i "," i+2 ",limit,no parking,daily,Z" i%999+1 ","
 }' > city/signs.csv
 expect_counts "1 5001 4999"
+expect_counts "1 5001 4999" "--week 2027-01-18 --grace 60"
