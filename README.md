@@ -130,47 +130,53 @@ permit lifts one of the two signs. A grace period ends where such time begins, a
 The proofs begin once the files have been read, and stop before anything is put into words. They
 hold for any signs, zones, holidays, permits and dates, in every run that finishes.
 [src/guarantees.stet](src/guarantees.stet) joins them into rules about one driver, place and minute.
+
+Places and dates:
 - A curb's stretches cover it with no gap or overlap. Each has exactly the signs that govern it and
   the zones whose permits count there, and differs from the next in one of those.
-- The week is the Monday to Sunday that has the date, and each day has exactly its own holidays and
-  those of the day before. Any date in the years 1 to 9998 is accepted.
-- A day's periods cover it with no gap or overlap, and each one's answer holds for its every minute.
-- A sign is in force only in hours that begin on a date that its days, season and dates all allow,
-  and then for all of those hours, unless a permit or a holiday that it names lifts it. A permit does
-  so only inside its zone. Overnight hours run to their end on the next date, even if that's a
-  holiday, a Monday or past the sign's dates.
+- The week is the Monday to Sunday that has the date, for any date in the years 1 to 9998. Each day
+  goes by exactly the holidays listed for it, and by those of the day before for overnight hours.
 - `1st` to `5th`, `last`, seasons, and first and last dates allow just the dates described above,
   in leap years and in others.
-- At every point and minute, the answer and the signs that it names follow from exactly the signs in
+- A sign is in force only in hours that begin on a date that its days, season and dates all allow.
+  It's in force for all of those hours, unless a permit or a holiday that it names lifts it. A permit
+  does so only inside its zone.
+- Overnight hours run to their end on the next date, even if that's a holiday, a Monday or past the
+  sign's dates.
+
+Timetables:
+- A day's rows cover it with no gap or overlap, and each row's answer holds for all of its minutes.
+- At every place and minute, the answer and the signs that it names follow from exactly the signs in
   force there, as "How a minute is settled" says. The order of the signs and zones can't change it.
 - Nobody is told that they may park under a ban, or outstay a limit, unless a sign in force outranks
   it or it's a grace period. Nobody is given a ban or a limit that no sign in force states.
-- A minute is marked as a grace period exactly when the driver could park in one of the given number
-  of minutes before it, counting the day before, and has had `no parking` ever since, with no two
-  signs that bind them in disagreement. So it comes only straight after parking, and never lasts
-  longer than the minutes given. It keeps the ban's signs and notes. With no minutes, there's none.
+- A row notes just the signs that are lifted during it, leaving out any that a sign in its answer
+  outranks. The note says "permit" if the driver's permit lifts the sign, and otherwise "holiday".
+- A grace period begins when a driver's answer changes from parking to `no parking`, and at no other
+  time. It lasts for the minutes given, even past midnight, and keeps the ban's signs and notes. It
+  stops early only if the answer stops being `no parking`, or two signs that bind the driver
+  disagree. If two disagree from the start, there's none. Nor is there one unless it's asked for.
+
+Conflicts:
 - Any two signs of equal rank that disagree in that week are flagged, with just the place and the
-  minutes in which both bind a driver with no permit. Nothing else is flagged, and no pair is flagged
-  twice, provided that no sign is listed twice.
-- Two bans of equal rank that each except a permit that the other doesn't are flagged wherever and
-  whenever in that week both are in force.
-- If any driver is shown a conflict, each sign in it is flagged there and then. Flagged time is never
-  shown as legal parking or a grace period, except to a driver whose permit lifts one of the two
-  signs.
-- In every minute of a period, the signs noted as lifted are just those that are within their hours,
-  out of force, and not outranked by a sign in the answer. The note says "permit" if a permit of the
-  driver's lifts the sign there, and otherwise "holiday".
-- An audit has each date of its range. It lists a pair, and counts a date, exactly when that date's
-  week flags the pair on that date. It gives just the place that the two share, the first and last of
-  those dates, and just the minutes of each in which both bind a driver with no permit. Given signs
-  in order of id, the pairs are in that order and none is listed twice.
+  minutes in which both bind a driver with no permit. That includes two bans that each except a
+  permit that the other doesn't. Nothing else is flagged, and no pair is flagged twice.
+- If any driver is shown a conflict, each sign in it is flagged there and then.
+- Flagged time is never shown as legal parking or a grace period, except to a driver whose permit
+  lifts one of the two signs.
+- An audit covers every date in its range. It lists a pair, and counts a date, exactly when that
+  date's week flags the pair on that date. Each pair comes once, in order of id, with just the place
+  that the two share, the first and last of those dates, and the flagged minutes of both.
 
 Only tested:
-- Reading the files and the options, which includes turning `when` into hours, giving each sign and
-  zone to its curb, and refusing mistakes.
-- The code that chooses the curbs and the drivers, passes them to the proved functions, prints the
-  results in order, and sets the exit code. That includes adding `(not this week)`, though whether
-  a sign has hours on a given day is proved, and giving each day the minutes of `--grace`.
+- Reading the files and the options, which includes turning `when` into hours, giving each sign its
+  rank, giving each sign and zone to its curb, and refusing mistakes.
+- Sorting the signs by id, and refusing one that's listed twice. The proofs that pairs come once and
+  in order rely on that.
+- Choosing the curbs and the drivers, and passing them to the proved functions. That includes passing
+  on `--grace`, and pairing each day with the one before so that a grace period crosses midnight.
+- Printing the results in order, and setting the exit code. That includes adding `(not this week)`,
+  though whether a sign has hours on a given day is proved.
 
 For generated towns and options, what's printed is read back and compared with an independent model,
 and has to be the same when the rows are reversed. A town has two curbs, two zones and up to 12
