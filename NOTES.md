@@ -1,12 +1,5 @@
 # Notes
 
-## Open questions for the owner
-- Should a grace period cover flagged time? Signs can disagree while the timetable reads
-  `no parking`: under a higher ban, or as two rival bans. `--grace` as it was asked for would show
-  those minutes as `park, grace period`, but SPEC.md and rule 6 say that flagged time is never shown
-  as legal parking. The rule is kept, so they still read `no parking`. Staff who rule on a ticket
-  from such a time won't see a grace period, and will find the signs in the list of conflicts.
-
 ## Rules that must always hold
 1. Every minute on every stretch has exactly one answer for a given driver.
 2. The order in which the signs were listed makes no difference.
@@ -32,7 +25,8 @@
 13. An audit agrees with the weekly reports: it lists a pair, and counts a date in its range, exactly
     when that date's week flags the pair on that date.
 14. A grace period comes only straight after time in which that driver could park, and never lasts
-    longer than the minutes given.
+    longer than the minutes given. Flagged time is never one, even where it reads `no parking`,
+    unless the driver's permit lifts one of the two signs.
 15. `--grace` changes only the first minutes of a ban in a timetable, whose rows keep their signs and
     notes. Without it there's no grace period.
 
