@@ -941,6 +941,21 @@ test "the calendar's first week has a Sunday before it" with scenarios {
   })
 }
 
+test "a header that says last date is refused, and doesn't keep an expired sign alive"
+    with scenarios {
+  with_calendar_city(() => {
+    write_signs(
+      [
+        "B1,Elm,0,100,cleaning,no parking,daily,,,,,",
+        "T1,Elm,0,100,temporary,park,daily,,,,,2026-12-31",
+      ],
+      more_columns: ",season,first_date,last date",
+    )
+    expect run_command("city --week 2027-01-13")
+      == refusal(`signs.csv:1: column "last date" has to be spelled last_date`)
+  })
+}
+
 test "a reader that goes away ends the tool with 141" with scenarios {
   with_city(() => {
     process = start_command("city --week 2027-01-06")
