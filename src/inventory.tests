@@ -1,3 +1,4 @@
+import unicode
 import ./samples { date }
 
 fn sample() -> Files {
@@ -102,6 +103,65 @@ test "a mistake in a sign's dates is refused" {
 
 test "an optional column that's given twice is refused, so that neither is ignored" {
   expect mistakes(with_dates("season,Season", ",")) == "signs.csv:1: two columns have the same name"
+}
+
+table Limit  | cell: Str {
+  season     | "Apr 1 to Nov 30"
+  first_date | "2027-03-08"
+  last_date  | "2027-03-08"
+}
+
+table Stray  | written: Str | is_letter_or_digit: Bool {
+  space      | " "          | false
+  hard_space | "\u{a0}"     | false
+  underscore | "_"          | false
+  hyphen     | "-"          | false
+  dash       | "–"          | false
+  invisible  | "\u{200b}"   | false
+  letter     | "s"          | true
+  accented   | "é"          | true
+  digit      | "2"          | true
+}
+
+type Strays = List<(u8, Stray)> where it.size <= 3
+
+test "a column with a limit's letters sets that limit or is refused, and any other is ignored" (
+  limit: Limit,
+  keeps_underscore: Bool,
+  capitals: [Bool; 10],
+  strays: Strays,
+  has_right_column: Bool,
+  position: u8,
+) {
+  var pieces = List<Text>()
+  for at, c in limit.name.char_list() {
+    if c != '_' or keeps_underscore {
+      pieces.push("{if capitals[at] { c.upper_ascii() } else { c }}")
+    }
+  }
+
+  for (at, stray) in strays { pieces.insert(Int(at) % (pieces.size + 1), stray.written) }
+  title = pieces.join("")
+
+  without = with_dates(if has_right_column { limit.name } else { "end_date" }, limit.cell)
+  var signs = ""
+  for at, line in without.signs.lines() {
+    var cells = line.split(',').map(cell => "{cell}")
+    cells.insert(Int(position) % (cells.size + 1), if at == 0 { title } else { limit.cell })
+    signs.add("{cells.join(",")}\n")
+  }
+
+  files = Files { ..without, signs }
+  bare = unicode.trim(title)
+  if strays.any(((_, stray)) => stray.is_letter_or_digit) {
+    expect load(files) == load(without)
+  } else if bare.lower_ascii() != limit.name {
+    expect mistakes(files) == "signs.csv:1: column \"{bare}\" has to be spelled {limit.name}"
+  } else if has_right_column {
+    expect mistakes(files) == "signs.csv:1: two columns have the same name"
+  } else {
+    expect load(files) == load(with_dates(limit.name, limit.cell))
+  }
 }
 
 test "a curb has one name and a length" {
