@@ -29,6 +29,9 @@
     unless the driver's permit lifts one of the two signs.
 15. `--grace` changes only the first minutes of a ban in a timetable, whose rows keep their signs and
     notes. Without it there's no grace period.
+16. Files with any of these slips never yield a report, whatever the order of their rows and columns.
+    README.md says just what counts as each.
+    - A column of signs.csv that's nearly `season`, `first_date` or `last_date`.
 
 ## Other rules
 - Times are those on the city's clocks, so every day has 24 hours, even when the clocks change.
@@ -53,6 +56,7 @@
   that isn't declared is refused, even after `--permit` in an audit. So is a curb, kind or sign
   that's listed twice, or a column that's read. Headers, days, `1st` to `last`, seasons, rules and
   `all` may be in any case.
+- In a column's name, letters and digits of any script count, so `season é` is ignored.
 - Blank rows are skipped. Any other row needs as many cells as the header.
 - A line break in a cell is an LF or a CR, and is refused even in a row that's otherwise blank.
 - A point is always a decimal point: a distance of `1.200` is 1.2, and `park 1.30h` is 1h18m.

@@ -93,10 +93,18 @@ This one runs on the 1st and 3rd Tuesday of each month from April to November, s
 - **first_date** and **last_date** are both included.
 
 A sign runs only on dates that meet all of these. A blank cell or a missing column sets no limit, so
-check the header's spelling: a column named `first date` is ignored like any other. The limits go by
+check the header: `last date` is refused, but `end_date` is ignored like any other. The limits go by
 the date on which hours begin, so a ban's last night runs on to its end, and none reaches into its
 first morning. Outside its dates a sign still cuts the curb and is listed, with `(not this week)` if
 none of its hours fall in the week.
+
+### Slips that are caught
+These are refused like any other mistake, with the file and line, exit code 2 and no report.
+
+- **A column of signs.csv that's nearly `season`, `first_date` or `last_date`.** It has the same
+  letters and digits, in any case, as `last date`, `First-Date` and `LastDate` do. It's refused even
+  if the right column is there too. `Last_Date` differs only in case, and is read. A column with
+  other letters, such as `end_date` or `lats_date`, isn't caught, and is ignored.
 
 ## How a minute is settled
 1. Signs that except the driver's permit, or the holiday, are set aside. **Overnight hours belong to

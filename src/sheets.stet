@@ -13,7 +13,8 @@ const line_break_message =
   `a cell has a line break, but a row has to be one line: a stray " may be the cause`
 
 // Passes each row that isn't blank to `accept`, with just the given columns. It goes on past a row
-// with a mistake, so that one run reports them all. The header may lack the `optional` columns.
+// with a mistake, so that one run reports them all. The header may lack the `optional` columns, but
+// can't have one's letters and digits in another spelling.
 pub fn each_row(
   file: Str,
   text: Str,
@@ -82,7 +83,21 @@ fn read_header(file: Str, edit reader: csv.Reader, columns: [Str], optional: [St
     fail InvalidFile { messages: ["{file}:{line}: two columns have the same name"] }
   }
 
+  for at, name in names {
+    if positions.has(name) { continue }
+    letters = letters_and_digits(name)
+    if optional.first_where(column => letters_and_digits(column) == letters) is some(column) {
+      message = "column \"{unicode.trim(reader.row[at])}\" has to be spelled {column}"
+      fail InvalidFile { messages: ["{file}:{line}: {message}"] }
+    }
+  }
+
   Header { width: names.size, positions }
+}
+
+// The result is the same in whatever case the name is written.
+fn letters_and_digits(name: Str) -> List<Char> {
+  unicode.fold_full(name).chars.filter(c => unicode.is_letter(c) or unicode.is_digit(c))
 }
 
 fn read_row(row: [Text], header: Header) -> Row {
