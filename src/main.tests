@@ -956,6 +956,15 @@ test "a header that says last date is refused, and doesn't keep an expired sign 
   })
 }
 
+test "00:00-23:59 is refused, and doesn't open a fire lane every night" with scenarios {
+  with_calendar_city(() => {
+    write_signs(["F1,Elm,0,100,temporary,no parking,daily 00:00-23:59,,"])
+    expect run_command("city --week 2027-01-13 --grace 15") == refusal(
+      `signs.csv:2: "00:00-23:59" stops a minute before midnight: write 24:00 as its end`
+    )
+  })
+}
+
 test "a reader that goes away ends the tool with 141" with scenarios {
   with_city(() => {
     process = start_command("city --week 2027-01-06")
