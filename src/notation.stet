@@ -41,6 +41,11 @@ const word_separators = ascii_set(" ,")
 // day, and have to come last, since "Mon;Wed 08:00-10:00" may be meant to give both days those
 // hours.
 pub fn parse_when(text: Str) -> List<Window> {
+  // No hours leave a gap of one minute before midnight, on their own day or the next.
+  claim if succeeds {
+    every window in result { (window.end + 1) % minutes_per_day != 0 }
+  }
+
   var windows = List<Window>(), has_days_without_hours = false
   for clause in text.split(';') {
     all_words = clause.split_in(word_separators).filter(word => not word.is_empty())

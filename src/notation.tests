@@ -36,6 +36,19 @@ test "every minute of the day is read and written exactly" {
   }
 }
 
+test "hours that reach a day's last minute take it in, or are refused" (start: Minute) {
+  from = "{(start / 60).zero_pad(2)}:{(start % 60).zero_pad(2)}"
+  for form in ["Wed #", "last Wed # 07:00-09:00", "Mon 07:00-09:00; Wed 07:00-09:00 #; Sat"] {
+    for midnight in ["24:00", "00:00"].filter(end => end != from) {
+      windows = parse_when(form.replace("#", "{from}-{midnight}"))
+      expect windows.any(window => (window.weekday, window.start, window.end) == (3, start, 1440))
+    }
+
+    message = { "read as {parse_when(form.replace("#", "{from}-23:59"))}" } catch e { e.message }
+    expect message == "\"{from}-23:59\" stops a minute before midnight: write 24:00 as its end"
+  }
+}
+
 test "days that are missing or unclear are refused" {
   text = each("", "08:00-09:00", "Mon;", "Mon-Mon", "Mon-", "Mo", "Mon 08:00-09:00 Tue")
   expect parse_when(text) fails Mistake { .. }
