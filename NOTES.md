@@ -32,6 +32,7 @@
 16. Files with any of these slips never yield a report, whatever the order of their rows and columns.
     README.md says just what counts as each.
     - A column of signs.csv that's nearly `season`, `first_date` or `last_date`.
+    - Hours that end at 23:59.
 
 ## Other rules
 - Times are those on the city's clocks, so every day has 24 hours, even when the clocks change.

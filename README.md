@@ -105,6 +105,8 @@ These are refused like any other mistake, with the file and line, exit code 2 an
   letters and digits, in any case, as `last date`, `First-Date` and `LastDate` do. It's refused even
   if the right column is there too. `Last_Date` differs only in case, and is read. A column with
   other letters, such as `end_date` or `lats_date`, isn't caught, and is ignored.
+- **Hours that end at 23:59,** whatever their start or the sign's rule. Write 24:00. Hours may begin
+  at 23:59. Other small gaps aren't caught, such as those left by `00:01-24:00` and `00:00-23:58`.
 
 ## How a minute is settled
 1. Signs that except the driver's permit, or the holiday, are set aside. **Overnight hours belong to
@@ -135,8 +137,9 @@ one that's running goes on. Midnight neither starts nor ends one, even at the st
 permit lifts one of the two signs. A grace period ends where such time begins, and doesn't resume.
 
 ## What's proved, and what's only tested
-The proofs begin once the files have been read, and stop before anything is put into words. They
-hold for any signs, zones, holidays, permits and dates, in every run that finishes.
+It's proved that `when` is never read as hours that end at 23:59. The other proofs begin once the
+files have been read, and stop before anything is put into words. They hold for any signs, zones,
+holidays, permits and dates, in every run that finishes.
 [src/guarantees.stet](src/guarantees.stet) joins them into rules about one driver, place and minute.
 
 Places and dates:

@@ -157,9 +157,11 @@ fn Clause.begins_on(self, week: Week, day: Int) -> Bool {
   @days.has((day + 6) % 7) and (@nths.is_empty() or @nths.any(nth => nth.has(week.date(day))))
 }
 
-// A run of all six slots can't be written unless it begins at midnight, so it's moved there.
+// A run of all six slots can't be written unless it begins at midnight, so it's moved there. Nor
+// can one that ends at 23:59, so it goes on to 24:00.
 fn Run.writable(self) -> Run {
-  if (@last + 1) % 6 == @first { Run { first: 0, last: 5, writes_24: true } } else { self }
+  if (@last + 1) % 6 == @first { return Run { first: 0, last: 5, writes_24: true } }
+  if @last == 4 { Run { first: @first, last: 5, writes_24: true } } else { self }
 }
 
 fn ModelSign.when(self, times: [Text]) -> Text {

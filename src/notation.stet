@@ -135,10 +135,15 @@ fn parse_weekday(word: Str) -> Weekday? {
 // Returns a window's start and end. An end that's before the start is on the next day.
 fn parse_hours(word: Str) -> (Minute, Int) {
   claim if succeeds { result.0 < result.1 <= result.0 + minutes_per_day }
+  claim if succeeds { (result.1 + 1) % minutes_per_day != 0 }
 
   (start_text, end_text) = word.cut('-')
   (some(start), some(end)) = (parse_clock(start_text), parse_clock(end_text else ""))
     else fail Mistake { message: "\"{word}\" isn't hours on a 24-hour clock, such as 08:00-18:00" }
+  if end == minutes_per_day - 1 {
+    fail Mistake { message: "\"{word}\" stops a minute before midnight: write 24:00 as its end" }
+  }
+
   if start == minutes_per_day {
     fail Mistake { message: "\"{word}\" starts at 24:00: write 00:00 on the next day" }
   }

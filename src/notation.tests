@@ -28,10 +28,13 @@ expect parse_when("DAILY") == parse_when("daily")
 test "every minute of the day is read and written exactly" {
   for minute in 1..1440 {
     clock = "{(minute / 60).zero_pad(2)}:{(minute % 60).zero_pad(2)}"
-    expect parse_when("Wed 00:00-{clock} {clock}-00:00") == [
-      Window { weekday: 3, start: 0, end: minute },
-      Window { weekday: 3, start: minute, end: 1440 },
-    ]
+    if clock == "23:59" {
+      expect parse_when("Wed 00:00-{clock}") fails Mistake { .. }
+    } else {
+      expect parse_when("Wed 00:00-{clock}") == [Window { weekday: 3, start: 0, end: minute }]
+    }
+
+    expect parse_when("Wed {clock}-00:00") == [Window { weekday: 3, start: minute, end: 1440 }]
     expect hours_text(minute, minute) == "{clock}-{clock}"
   }
 }
