@@ -1,7 +1,7 @@
 // These tests run the real main on a simulated machine, which has the example city in city/.
 import server/scenarios { CommandResult, run_command, start_command, write_file }
 import ./model { Audit, Request, TimeToMove, Town }
-import ./samples { line_break }
+import ./samples { line_break, respelled }
 
 const example = embed "../example/"
 
@@ -962,6 +962,34 @@ test "00:00-23:59 is refused, and doesn't open a fire lane every night" with sce
     expect run_command("city --week 2027-01-13 --grace 15") == refusal(
       `signs.csv:2: "00:00-23:59" stops a minute before midnight: write 24:00 as its end`
     )
+  })
+}
+
+test "a curb that's spelled two ways is refused, and doesn't hide a conflict" with scenarios {
+  with_calendar_city(() => {
+    write_file("city/curbs.csv", "curb,length\nElm St,100\nElm,100\nElm  St,100\n")
+    write_signs(["L1,Elm St,0,100,limit,park 1h,daily,,", "L2,Elm  St,0,100,limit,park 2h,daily,,"])
+    expect run_command("city --week 2027-01-13 --conflicts")
+      == refusal("curbs.csv:4: {respelled("curb", "Elm  St", "Elm St")}")
+  })
+}
+
+test "a holiday that's spelled two ways is refused, and doesn't leave a ban running"
+    with scenarios {
+  with_calendar_city(() => {
+    write_file("city/holidays.csv", "date,holiday\n2027-01-18,King's Day\n2028-01-17,King’s Day\n")
+    write_signs(["B1,Elm,0,100,cleaning,no parking,Mon,,King's Day"])
+    expect run_command("city --week 2028-01-17")
+      == refusal("holidays.csv:3: {respelled("holiday", "King’s Day", "King's Day")}")
+  })
+}
+
+test "a zone that's spelled two ways is refused, and doesn't shrink a permit" with scenarios {
+  with_calendar_city(() => {
+    write_file("city/zones.csv", "zone,curb,from,to\nA,Elm,0,30\nA,Elm,30,50\na,Elm,50,100\n")
+    write_signs(["B1,Elm,0,100,cleaning,no parking,daily,A,"])
+    expect run_command("city --week 2027-01-13")
+      == refusal("zones.csv:4: {respelled("zone", "a", "A")}")
   })
 }
 

@@ -31,3 +31,7 @@ pub fn sign(id: Str, rank: Int, rule: Rule) -> Sign {
 
 pub const line_break =
   `a cell has a line break, but a row has to be one line: a stray " may be the cause`
+
+pub fn respelled(column: Str, name: Str, first: Str) -> Text {
+  "{column} \"{name}\" differs from \"{first}\" above only in case, spaces or apostrophes"
+}
