@@ -1,5 +1,5 @@
 import unicode
-import ./samples { date }
+import ./samples { date, respelled }
 
 fn sample() -> Files {
   Files {
@@ -207,6 +207,80 @@ test "a holiday has a real date and its own name" {
       holidays.csv:2: "2027-02-29" isn't a date, such as 2027-01-18
       holidays.csv:3: all can't name a holiday, as it means every holiday
       """
+}
+
+// Spellings with the same number are one name.
+table Spelling   | written: Str              | number: Int {
+  plain          | "King's Fête"             | 1
+  padded         | " King's Fête\u{a0}"      | 1
+  other_case     | "kING'S fêTE"             | 1
+  three_spaces   | "King's   Fête"           | 1
+  hard_space     | "King's\u{a0}Fête"        | 1
+  curly          | "King’s Fête"             | 1
+  all_at_once    | "king’s \u{a0}\u{a0}fête" | 1
+  point          | "King's Fête."            | 2
+  curly_point    | "King’s Fête."            | 2
+  no_space       | "King'sFête"              | 3
+  thin_space     | "King's\u{202f}Fête"      | 4
+  no_apostrophe  | "Kings Fête"              | 5
+  opening_quote  | "King‘s Fête"             | 6
+  accent_capital | "King's FÊte"             | 7
+}
+
+type Spellings = List<Spelling> where it.size <= 6
+
+test "a name is declared in its first spelling or refused, and other names stay apart" (
+  rows: Spellings,
+) {
+  for column in ["curb", "zone", "holiday"] {
+    var files = sample(), expected = List<Text>()
+    edit text = if column == "curb" {
+      files.curbs
+    } else if column == "zone" {
+      files.zones
+    } else {
+      files.holidays
+    }
+
+    for at, row in rows {
+      text.add(match column {
+        "curb" => "{row.written},10\n"
+        "zone" => "{row.written},{if at % 2 == 0 { "Elm,0,5" } else { "*,," }}\n"
+        else => "{2027 + at}-01-18,{row.written}\n"
+      })
+
+      place = "{column}s.csv:{text.lines().size}"
+      earlier = rows[..at].first_where(other => other.number == row.number) else continue
+      (name, first) = (unicode.trim(row.written), unicode.trim(earlier.written))
+      if name != first {
+        expected.push("{place}: {respelled(column, name, first)}")
+      } else if column == "curb" {
+        expected.push("{place}: curb \"{name}\" is listed twice")
+      }
+    }
+
+    expect mistakes(files) == if expected.is_empty() { "none" } else { expected.join("\n") }
+  }
+}
+
+test "a row with another mistake still gives a name its first spelling" {
+  files = sample()
+  expect mistakes(Files { ..files, curbs: files.curbs + "Ash,0\nash,5" })
+    .ends_with("curbs.csv:5: {respelled("curb", "ash", "Ash")}")
+  expect mistakes(Files { ..files, zones: files.zones + "B,Ash,0,5\nb,*,," })
+    .ends_with("zones.csv:5: {respelled("zone", "b", "B")}")
+  expect mistakes(Files { ..files, holidays: files.holidays + "2027-02-29,Leap\n2028-02-29,leap" })
+    .ends_with("holidays.csv:4: {respelled("holiday", "leap", "Leap")}")
+}
+
+test "kinds, ids and the names in different files may differ only in case" {
+  var files = sample()
+  files.precedence.add("Limit,3\n")
+  files.zones.add("elm,*,,\n")
+  files.holidays.add("2027-04-30,ELM\n")
+  files.signs.add("s1,Elm,0,9,Limit,park,daily,elm,ELM\n")
+  expect load(files).curbs[0].signs.map(sign => (sign.id, sign.rank))
+    == [("S1", 1), ("S2", 2), ("s1", 3)]
 }
 
 type Zone = a | b | c
