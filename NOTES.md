@@ -33,6 +33,7 @@
     README.md says just what counts as each.
     - A column of signs.csv that's nearly `season`, `first_date` or `last_date`.
     - Hours that end at 23:59.
+    - A curb, zone or holiday that's declared in two spellings.
 
 ## Other rules
 - Times are those on the city's clocks, so every day has 24 hours, even when the clocks change.
@@ -58,6 +59,7 @@
   that's listed twice, or a column that's read. Headers, days, `1st` to `last`, seasons, rules and
   `all` may be in any case.
 - In a column's name, letters and digits of any script count, so `season é` is ignored.
+- A row with a wrong value in another cell still gives a name its first spelling.
 - Blank rows are skipped. Any other row needs as many cells as the header.
 - A line break in a cell is an LF or a CR, and is refused even in a row that's otherwise blank.
 - A point is always a decimal point: a distance of `1.200` is 1.2, and `park 1.30h` is 1h18m.

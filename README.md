@@ -107,6 +107,11 @@ These are refused like any other mistake, with the file and line, exit code 2 an
   other letters, such as `end_date` or `lats_date`, isn't caught, and is ignored.
 - **Hours that end at 23:59,** whatever their start or the sign's rule. Write 24:00. Hours may begin
   at 23:59. Other small gaps aren't caught, such as those left by `00:01-24:00` and `00:00-23:58`.
+- **A second spelling of a curb, zone or holiday,** in the file that declares it. It differs from the
+  first only in the case of A to Z, how many spaces stand between two words, a no-break space
+  (U+00A0) for a space, or `’` for `'`. A zone or holiday may recur in the same spelling. Any other
+  difference isn't caught, and makes two names, as in `Elm St`, `Elm St.` and `ElmSt`, or `École` and
+  `école`. Kinds and sign ids aren't checked. Where a name is used, it has to match exactly.
 
 ## How a minute is settled
 1. Signs that except the driver's permit, or the holiday, are set aside. **Overnight hours belong to

@@ -37,8 +37,9 @@ pub fn load(files: Files) -> City {
 }
 
 fn read_curbs(text: Str) -> Map<Text, Curb> {
-  var curbs = Map<Text, Curb>()
+  var curbs = Map<Text, Curb>(), spellings = FirstSpellings {}
   each_row("curbs.csv", text, ["curb", "length"], row => {
+    spellings.add(row, "curb")
     name = row.required("curb")
     if name == every_curb {
       fail Mistake { message: "* can't name a curb, as it means every curb" }
@@ -72,8 +73,9 @@ fn read_precedence(text: Str) -> Map<Text, Int> {
 // Adds each row that names a curb to that curb. Returns the names of all the zones, and then those
 // of the citywide ones.
 fn read_zones(text: Str, edit curbs: Map<Text, Curb>) -> (Set<Text>, Set<Text>) {
-  var names = Set<Text>(), citywide = Set<Text>()
+  var names = Set<Text>(), citywide = Set<Text>(), spellings = FirstSpellings {}
   each_row("zones.csv", text, ["zone", "curb", "from", "to"], row => {
+    spellings.add(row, "zone")
     name = read_listable_name(row, "zone")
     names.add(name)
     curb_name = row.required("curb")
@@ -99,8 +101,9 @@ fn add_citywide_zones(edit curb: Curb, citywide: Set<Text>) {
 }
 
 fn read_holidays(text: Str) -> List<Holiday> {
-  var holidays = Set<Holiday>()
+  var holidays = Set<Holiday>(), spellings = FirstSpellings {}
   each_row("holidays.csv", text, ["date", "holiday"], row => {
+    spellings.add(row, "holiday")
     date = parse_date(row.required("date"))
     name = read_listable_name(row, "holiday")
     if name.equals_no_case_ascii(every_holiday) {
@@ -213,6 +216,27 @@ fn read_listable_name(row: Row, column: Str) -> Text {
   }
 
   name
+}
+
+// How each name that a file declares was first spelled there.
+type FirstSpellings { by_key: Map<Text, Text> = Map() }
+
+// Refuses a second spelling of a name. Call it first, so that a row with another mistake counts
+// too.
+fn FirstSpellings.add(edit self, row: Row, column: Str) {
+  name = row.cell(column)
+  first = @by_key.get_or_insert(spelling_key(name), name)
+  if first != name {
+    fail Mistake {
+      message: "{column} \"{name}\" differs from \"{first}\" above "
+        + "only in case, spaces or apostrophes",
+    }
+  }
+}
+
+// unicode.name_key would also join names that have to stay apart, such as É and é.
+fn spelling_key(name: Str) -> Text {
+  name.lower_ascii().replace("\u{a0}", " ").replace("’", "'").words().list().join(" ")
 }
 
 fn listed_twice(what: Str, name: Str) -> Mistake {
