@@ -1,7 +1,7 @@
 // These tests run the real main on a simulated machine, which has the example city in city/.
 import server/scenarios { CommandResult, run_command, start_command, write_file }
 import ./model { Audit, Request, TimeToMove, Town }
-import ./samples { line_break, respelled }
+import ./samples { line_break, respelled, wrong_line_end }
 
 const example = embed "../example/"
 
@@ -990,6 +990,19 @@ test "a zone that's spelled two ways is refused, and doesn't shrink a permit" wi
     write_signs(["B1,Elm,0,100,cleaning,no parking,daily,A,"])
     expect run_command("city --week 2027-01-13")
       == refusal("zones.csv:4: {respelled("zone", "a", "A")}")
+  })
+}
+
+test "other line ends are refused, and don't make every sign vanish" with scenarios {
+  with_calendar_city(() => {
+    (end, code) = each(("\u{2028}", "2028"), ("\u{85}", "0085"))
+    lines = [
+      "id,curb,from,to,kind,rule,when,except_permits,except_holidays,season,first_date,last_date",
+      "B1,Elm,0,100,cleaning,no parking,daily,,,,,",
+      "T1,Elm,0,100,temporary,park,daily,,,,,2026-12-31",
+    ]
+    write_file("city/signs.csv", lines.join(end) + end)
+    expect run_command("city --week 2027-01-13") == refusal("signs.csv:1: {wrong_line_end(code)}")
   })
 }
 

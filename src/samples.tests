@@ -35,3 +35,7 @@ pub const line_break =
 pub fn respelled(column: Str, name: Str, first: Str) -> Text {
   "{column} \"{name}\" differs from \"{first}\" above only in case, spaces or apostrophes"
 }
+
+pub fn wrong_line_end(code: Str) -> Text {
+  "the header has a line break or another control character (U+{code}): use LF or CRLF line ends"
+}
