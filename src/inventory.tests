@@ -1,5 +1,5 @@
 import unicode
-import ./samples { date, respelled }
+import ./samples { date, respelled, wrong_line_end }
 
 fn sample() -> Files {
   Files {
@@ -194,6 +194,20 @@ test "a zone stays within its curb, and a citywide one has neither end" {
     zones.csv:5: a zone on every curb has no from or to
     zones.csv:6: a zone on every curb has no from or to
     """
+}
+
+test "each of the five files is refused for its line ends" {
+  good = sample()
+  end = "\u{2029}"
+  for (name, files) in [
+    ("curbs", Files { ..good, curbs: good.curbs.replace("\n", end) }),
+    ("precedence", Files { ..good, precedence: good.precedence.replace("\n", end) }),
+    ("zones", Files { ..good, zones: good.zones.replace("\n", end) }),
+    ("holidays", Files { ..good, holidays: good.holidays.replace("\n", end) }),
+    ("signs", Files { ..good, signs: good.signs.replace("\n", end) }),
+  ] {
+    expect mistakes(files) == "{name}.csv:1: {wrong_line_end("2029")}"
+  }
 }
 
 test "only the first bad file is reported" {

@@ -1,4 +1,4 @@
-import ./samples { line_break }
+import ./samples { line_break, wrong_line_end }
 
 fn read(text: Str) -> List<Text> {
   var rows = List<Text>()
@@ -208,4 +208,55 @@ test "every line that isn't blank is read as its own row, or the file is refused
   } else {
     expect found == rows
   }
+}
+
+table LineEnd | written: Str | code: Str {
+  lf          | "\n"         | "000A"
+  crlf        | "\r\n"       | "000D"
+  cr          | "\r"         | "000D"
+  form_feed   | "\u{c}"      | "000C"
+  next_line   | "\u{85}"     | "0085"
+  line        | "\u{2028}"   | "2028"
+  paragraph   | "\u{2029}"   | "2029"
+}
+
+test "whatever its line ends, a file keeps all of its rows or is told which ends to use" (
+  above: List<Blank>,
+  end: LineEnd,
+  quoted: [Bool; 3],
+  rotation: u8,
+  has_mark: Bool,
+) {
+  var text: Text = if has_mark { "\u{feff}" } else { "" }
+  for blank in above { text.add("{blank.text()}\n") }
+  for at, row in [["id", "tags", "note"], ["1", "a", "x"], ["2", "b", "y"]] {
+    quote = if quoted[at] { `"` } else { "" }
+    cells = List.filled_by(3, column => "{quote}{row[(column + Int(rotation)) % 3]}{quote}")
+    text.add(cells.join(",") + end.written)
+  }
+
+  if end is :lf | :crlf {
+    expect outcome([text]) == ["1=a", "2=b"]
+  } else {
+    expect outcome([text]) == ["f.csv:{above.size + 1}: {wrong_line_end(end.code)}"]
+  }
+}
+
+// These codes take in the marks of direction, which a header may have though a name may not.
+test "a header may have any character but U+2028, U+2029 and the controls other than a tab" {
+  for code in 0..0x2100 {
+    c = Char.of(u32(code)) else panic("that's below the surrogates")
+    found = outcome(["id,tags,\"note{"{c}".replace(`"`, `""`)}\"", "1,a,x"])
+    match code {
+      0x0a => expect found == ["f.csv:1: {line_break}"]
+      0..=0x08 | 0x0b..=0x1f | 0x7f..=0x9f | 0x2028 | 0x2029 =>
+        expect found == ["f.csv:1: {wrong_line_end(code.hex(4).upper_ascii())}"]
+      else => expect found == ["1=a"]
+    }
+  }
+}
+
+test "a blank line or an ignored cell may still have what a header can't" {
+  odd = each("\u{2028}", "\u{2029}", "\u{85}", "\u{c}")
+  expect outcome([odd, "id,tags,note", "1,a,x{odd}y", odd]) == ["1=a"]
 }
