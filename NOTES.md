@@ -34,6 +34,7 @@
     - A column of signs.csv that's nearly `season`, `first_date` or `last_date`.
     - Hours that end at 23:59.
     - A curb, zone or holiday that's declared in two spellings.
+    - A header with U+2028, U+2029 or any control character but a tab.
 
 ## Other rules
 - Times are those on the city's clocks, so every day has 24 hours, even when the clocks change.
@@ -61,7 +62,8 @@
 - In a column's name, letters and digits of any script count, so `season é` is ignored.
 - A row with a wrong value in another cell still gives a name its first spelling.
 - Blank rows are skipped. Any other row needs as many cells as the header.
-- A line break in a cell is an LF or a CR, and is refused even in a row that's otherwise blank.
+- A line break in a cell is an LF or a CR, and is refused even in a row that's otherwise blank. In a
+  header, a quoted LF or CRLF is reported as such a break, and not as a wrong line end.
 - A point is always a decimal point: a distance of `1.200` is 1.2, and `park 1.30h` is 1h18m.
 - A file that's a link to somewhere outside the folder is refused.
 - Giving `--curb`, `--week`, `--from`, `--to` or `--grace` twice is refused. A wrong `--grace` is

@@ -112,6 +112,10 @@ These are refused like any other mistake, with the file and line, exit code 2 an
   (U+00A0) for a space, or `’` for `'`. A zone or holiday may recur in the same spelling. Any other
   difference isn't caught, and makes two names, as in `Elm St`, `Elm St.` and `ElmSt`, or `École` and
   `école`. Kinds and sign ids aren't checked. Where a name is used, it has to match exactly.
+- **A header with U+2028, U+2029 or any control character but a tab,** in any of the five files. With
+  such line ends, the whole file would be one header. Save it with LF or CRLF. Other rows aren't
+  checked for this, so one of these in an ignored cell isn't caught. Nor is a file that has lost its
+  rows in some other way.
 
 ## How a minute is settled
 1. Signs that except the driver's permit, or the holiday, are set aside. **Overnight hours belong to

@@ -27,7 +27,7 @@ pub fn each_row(
   // A named_reader would stop at a row of the wrong length, even a blank one.
   var reader = csv.reader(text, ',')
   {
-    header = read_header(file, edit reader, columns, optional)
+    header = read_header(file, text, edit reader, columns, optional)
     while next_filled_row(edit reader) {
       accept(read_row(reader.row, header)) catch Mistake(mistake) {
         messages.push("{file}:{reader.line}: {mistake.message}")
@@ -56,9 +56,22 @@ fn has_line_break(row: [Text]) -> Bool { row.any(cell => cell.has('\n') or cell.
 // `positions` has only the columns that are read.
 type Header { width: Int, positions: Map<Text, Int> }
 
-fn read_header(file: Str, edit reader: csv.Reader, columns: [Str], optional: [Str]) -> Header {
+fn read_header(
+  file: Str,
+  text: Str,
+  edit reader: csv.Reader,
+  columns: [Str],
+  optional: [Str],
+) -> Header {
+  has_header = next_filled_row(edit reader) catch e {
+    // A lone CR, or another line end beside a quote, isn't valid CSV.
+    check_header_line(file, text, reader.line)
+    fail e
+  }
+
   var names = List<Text>(), line = 1
-  if next_filled_row(edit reader) {
+  if has_header {
+    check_header_line(file, text, reader.line)
     names = reader.row.map(name => unicode.trim(name).lower_ascii())
     line = reader.line
     if has_line_break(reader.row) {
@@ -93,6 +106,17 @@ fn read_header(file: Str, edit reader: csv.Reader, columns: [Str], optional: [St
   }
 
   Header { width: names.size, positions }
+}
+
+// With line ends that CSV doesn't know, a whole file could pass for a header with no rows.
+fn check_header_line(file: Str, text: Str, line: Int) {
+  found = text.lines()[line - 1].chars.first_where(c => {
+    c != '\t' and unicode.category(c) is :control | :line_separator | :paragraph_separator
+  }) else return
+
+  message = "the header has a line break or another control character "
+    + "(U+{Int(found).hex(4).upper_ascii()}): use LF or CRLF line ends"
+  fail InvalidFile { messages: ["{file}:{line}: {message}"] }
 }
 
 // The result is the same in whatever case the name is written.
