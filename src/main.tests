@@ -1006,6 +1006,34 @@ test "other line ends are refused, and don't make every sign vanish" with scenar
   })
 }
 
+fn warnings(years: [Int]) -> Text {
+  years.map(year => "curbs: warning: holidays.csv lists no holiday in {year}\n").join("")
+}
+
+test "a year that holidays.csv leaves out gets a warning, beside the same report" with scenarios {
+  with_calendar_city(() => {
+    write_file("city/holidays.csv", "date,holiday\n2027-01-01,New Year's Day\n")
+    write_signs(["B1,Elm,0,100,cleaning,no parking,Sat 09:00-11:00,,all"])
+    expect run_command("city --week 2027-12-29") == CommandResult {
+      stderr: warnings([2028]),
+      stdout: """
+        Week of Mon 2027-12-27 to Sun 2028-01-02
+
+        Elm, 0 to 100
+          B1 (cleaning, rank 2): no parking, Sat 09:00-11:00, except holidays
+          Every driver:
+            Mon-Fri,Sun  00:00-24:00  park, no limit  no sign
+            Sat          00:00-09:00  park, no limit  no sign
+                         09:00-11:00  no parking      B1
+                         11:00-24:00  park, no limit  no sign
+
+        No conflicts this week.
+
+        """,
+    }
+  })
+}
+
 test "a reader that goes away ends the tool with 141" with scenarios {
   with_city(() => {
     process = start_command("city --week 2027-01-06")
