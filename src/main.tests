@@ -1034,6 +1034,109 @@ test "a year that holidays.csv leaves out gets a warning, beside the same report
   })
 }
 
+type Year = Int where 2026 <= it <= 2030
+
+// 2029 begins on a Monday, and 2034 ends on a Sunday.
+table Asked     | options: Str                        | first: Int | last: Int {
+  summer_week   | "--week 2027-07-07"                 | 2027       | 2027
+  new_year_week | "--week 2028-01-01"                 | 2027       | 2028
+  first_week    | "--week 2029-01-03 --grace 5"       | 2029       | 2029
+  last_week     | "--week 2034-12-31"                 | 2034       | 2034
+  conflicts     | "--week 2026-12-28 --conflicts"     | 2026       | 2027
+  whole_year    | "--from 2028-01-01 --to 2028-12-31" | 2028       | 2028
+  five_years    | "--from 2026-12-31 --to 2030-01-01" | 2026       | 2030
+}
+
+table Exception | cell: Str {
+  nothing       | " ; "
+  by_name       | "Fair"
+  every_one     | "all"
+}
+
+test "if a sign that's reported excepts a holiday, each year has a row or gets a warning" (
+  asked: Asked,
+  listed: List<Year>,
+  on_elm: Exception,
+  on_oak: Exception,
+  only_elm: Bool,
+) with scenarios {
+  with_calendar_city(() => {
+    rows = listed.map(year => "{year}-05-01,May Day\n").join("")
+    write_file("city/holidays.csv", "date,holiday\n2020-06-01,Fair\n{rows}")
+    write_file("city/curbs.csv", "curb,length\nElm,100\nOak,80\n")
+
+    // A sign counts even though it has expired.
+    write_signs(
+      [
+        "E1,Elm,0,100,cleaning,no parking,daily,,{on_elm.cell},2020-12-31",
+        "O1,Oak,0,80,cleaning,no parking,daily,,{on_oak.cell},",
+        "O2,Oak,0,80,loading,park 1h,daily,,,",
+      ],
+      more_columns: ",last_date",
+    )
+
+    var years = List<Int>()
+    if on_elm != :nothing or (on_oak != :nothing and not only_elm) {
+      for year in asked.first..=asked.last {
+        if listed.all(other => other != year) { years.push(year) }
+      }
+    }
+
+    outcome = run_command("city {asked.options}{if only_elm { " --curb Elm" } else { "" }}")
+    expect outcome.stderr == warnings(years)
+    expect outcome.exit_code == if only_elm { 0 } else { 1 }
+  })
+}
+
+test "a refused run has no warning" with scenarios {
+  with_calendar_city(() => {
+    write_signs(["B1,Elm,0,100,cleaning,no parking,daily,,all"])
+    expect run_command("city --week 2027-01-13").stderr == warnings([2027])
+    expect run_command("city --week 2027-01-13 --permit a")
+      == refusal(`--permit: zone "a" isn't in zones.csv`)
+    expect run_command("city --week 2027-01-13 --curb elm")
+      == refusal(`--curb: "elm" isn't in curbs.csv`)
+  })
+}
+
+test "files that only come close to a slip get their report, with no warning" with scenarios {
+  with_calendar_city(() => {
+    write_file("city/curbs.csv", "curb,length\nElm,100\nElm.,50\n")
+    write_file("city/holidays.csv", "date,holiday\n2027-01-18,King's Day\n2028-01-17,King's Day\n")
+    write_signs(
+      [
+        "N1,Elm,0,100,overnight,no parking,Tue 23:59-06:00; Fri 22:00-24:00,,King's Day,,2020-01-01",
+        "T1,Elm.,0,50,temporary,no parking,daily,,,2026-12-31,",
+      ],
+      more_columns: ",Last_Date,end_date",
+    )
+    expect run_command("city --week 2027-01-13") == CommandResult {
+      stdout: """
+        Week of Mon 2027-01-11 to Sun 2027-01-17
+
+        Elm, 0 to 100
+          N1 (overnight, rank 2): no parking, Tue 23:59-06:00; Fri 22:00-24:00, except King's Day
+          Every driver:
+            Mon,Thu,Sat-Sun  00:00-24:00  park, no limit  no sign
+            Tue              00:00-23:59  park, no limit  no sign
+                             23:59-24:00  no parking      N1
+            Wed              00:00-06:00  no parking      N1
+                             06:00-24:00  park, no limit  no sign
+            Fri              00:00-22:00  park, no limit  no sign
+                             22:00-24:00  no parking      N1
+
+        Elm., 0 to 50
+          T1 (temporary, rank 1): no parking, daily, until 2026-12-31 (not this week)
+          Every driver:
+            Mon-Sun  00:00-24:00  park, no limit  no sign
+
+        No conflicts this week.
+
+        """,
+    }
+  })
+}
+
 test "a reader that goes away ends the tool with 141" with scenarios {
   with_city(() => {
     process = start_command("city --week 2027-01-06")
@@ -1050,6 +1153,7 @@ fn run_in(town: Town, request: Request, backward: Bool = false) -> CommandResult
 fn expect_model(town: Town, request: Request) {
   outcome = run_in(town, request)
   expect town.printed_facts(outcome.stdout, outcome.exit_code) == town.facts(request)
+  expect outcome.stderr == warnings(town.warned_years(request))
 }
 
 test "every answer and every flag matches the model" (town: Town) with scenarios {
@@ -1100,6 +1204,7 @@ test "an audit matches the model, in whichever order the rows are" (
       for (name, text) in town.files(backward) { write_file("city/{name}", text) }
       outcome = run_command("city {request.options(town, audit)}")
       expect (outcome.stdout, Int(outcome.exit_code)) == town.audit_report(request, audit)
+      expect outcome.stderr == warnings(town.warned_years(request, audit))
     }
   })
 }

@@ -504,6 +504,23 @@ pub fn Town.facts(self, request: Request) -> List<Text> {
   facts.sorted()
 }
 
+// Returns the years that should get a warning. The two holidays that every town has are in years
+// that no week or audit reaches.
+pub fn Town.warned_years(self, request: Request, audit: Audit? = none) -> List<Int> {
+  reported = @signs.filter(sign => sign.place.street == (request.street else sign.place.street))
+  if reported.all(sign => sign.lift == :on_no_day) { return [] }
+
+  range = audit else Audit { start: 1, length: 7 }
+  var years = List<Int>()
+  for day in range.start..=range.last() { years.push_unique(@week.date(day).0) }
+  for day in -1..8 {
+    feast = if day < 0 { @saturday_before } else { @feasts[day] }
+    if feast != :ordinary { years.retain(year => year != @week.date(day).0) }
+  }
+
+  years
+}
+
 fn Town.date_text(self, day: Int) -> Text { "{day_names[(day + 6) % 7]} {@week.date_text(day)}" }
 
 // Writes a day and its runs of hours.
