@@ -48,7 +48,8 @@
   depend on a holiday on that Saturday, which the heading doesn't list.
 - Conflicts are listed for each two signs, for a driver with no permit, whatever `--permit` says.
   `--curb` narrows them, and the exit code with them.
-- A holiday counts only on the dates that are listed. A year with none gets no warning.
+- A holiday counts only on the dates that are listed. The warning of a year with none comes before
+  the report. Any sign that excepts a holiday can cause it, even one that doesn't run on those dates.
 - A curb is cut where one sign gives way to another, even if both say the same. A zone's edge is a
   cut only under a sign that excepts that zone.
 - A sign may except a permit outside that permit's zone. The permit lifts nothing there, and the

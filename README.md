@@ -99,7 +99,7 @@ first morning. Outside its dates a sign still cuts the curb and is listed, with 
 none of its hours fall in the week.
 
 ### Slips that are caught
-These are refused like any other mistake, with the file and line, exit code 2 and no report.
+Four are refused like any other mistake, with the file and line, exit code 2 and no report.
 
 - **A column of signs.csv that's nearly `season`, `first_date` or `last_date`.** It has the same
   letters and digits, in any case, as `last date`, `First-Date` and `LastDate` do. It's refused even
@@ -116,6 +116,15 @@ These are refused like any other mistake, with the file and line, exit code 2 an
   such line ends, the whole file would be one header. Save it with LF or CRLF. Other rows aren't
   checked for this, so one of these in an ignored cell isn't caught. Nor is a file that has lost its
   rows in some other way.
+
+**A year with no row in holidays.csv** gets a warning, if any sign on the curbs reported excepts any
+holiday. Standard error has a line for each such year that the week or the audit touches, in order,
+also with `--conflicts`. The report and the exit code stay the same, and a refused run has no warning.
+
+    curbs: warning: holidays.csv lists no holiday in 2028
+
+That doesn't catch a year that's only partly listed, since one row is enough, even for a holiday that
+no sign excepts. Nor does the day before the first date count, though its night runs into that date.
 
 ## How a minute is settled
 1. Signs that except the driver's permit, or the holiday, are set aside. **Overnight hours belong to
@@ -156,6 +165,8 @@ Places and dates:
   the zones whose permits count there, and differs from the next in one of those.
 - The week is the Monday to Sunday that has the date, for any date in the years 1 to 9998. Each day
   goes by exactly the holidays listed for it, and by those of the day before for overnight hours.
+- The years found to have no holidays are just those that the dates touch and that have none listed.
+  Each comes once, in order.
 - `1st` to `5th`, `last`, seasons, and first and last dates allow just the dates described above,
   in leap years and in others.
 - A sign is in force only in hours that begin on a date that its days, season and dates all allow.
@@ -195,6 +206,7 @@ Only tested:
   in order rely on that.
 - Choosing the curbs and the drivers, and passing them to the proved functions. That includes passing
   on `--grace`, and pairing each day with the one before so that a grace period crosses midnight.
+- Warning of the years with no holidays, and only if a sign on those curbs excepts one.
 - Printing the results in order, and setting the exit code. That includes adding `(not this week)`,
   though whether a sign has hours on a given day is proved.
 
@@ -203,7 +215,8 @@ and has to be the same when the rows are reversed. A town has two curbs, two zon
 signs, each with up to three clauses, and hours that can differ by a minute. It's in one of seven
 weeks, which take in New Year and both ends of February, and is audited for up to 70 dates from
 there. Other dates, a week's layout and the error messages are tested by examples. The reading of
-headers, rows, quotes, zones and the parts of `when` is also tested on generated input.
+headers, line ends, rows, quotes, names, zones and the parts of `when` is also tested on generated
+input.
 
 A city of 100,000 signs takes a few seconds. Time grows with the square of the signs on any one
 curb, so that 10,000 on a single curb take about a second, and 40,000 about 15. A year's

@@ -78,6 +78,21 @@ pub fn days_through(first: time.Date, last: time.Date, holidays: [Holiday]) -> L
   first.through(last).map(date => Day(date, holidays))
 }
 
+// Returns the years that these days touch and that have no holiday.
+pub fn years_without_holidays(days: [Day], holidays: [Holiday]) -> List<Int> {
+  claim every year: Int {
+    result.has(year)
+      == ((any day in days { day.date.year == year })
+        and every holiday in holidays { holiday.date.year != year })
+  }
+
+  claim result.strictly_sorted((a, b) => a < b)
+
+  var years: List<Int> = days.map(day => Int(day.date.year)).sorted()
+  years.dedup()
+  years.filter(year => not holidays.any(holiday => holiday.date.year == year))
+}
+
 // The day has its date's weekday, the date before, and exactly the holidays of those two dates.
 pub spec fn is_true_to_calendar(day: Day, holidays: [Holiday]) -> Bool {
   day.weekday == day.date.weekday()

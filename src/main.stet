@@ -9,7 +9,7 @@ import system
 import time
 import unicode
 import ./audit
-import ./calendar { Day }
+import ./calendar { Day, Holiday }
 import ./conflicts
 import ./curbs { Curb }
 import ./inventory
@@ -101,6 +101,9 @@ fn run(options: Options) -> u8 {
     }
   }
 
+  // This comes after every refusal, since a refused run has no warning.
+  warn_of_unlisted_years(city.curbs, days, city.holidays)
+
   conflict_count = match scope {
     :week(_) => {
       graces = days.map(day => options.grace.map(minutes => Grace(minutes, day, city.holidays)))
@@ -112,6 +115,13 @@ fn run(options: Options) -> u8 {
   }
 
   if conflict_count == 0 { 0 } else { 1 }
+}
+
+fn warn_of_unlisted_years(curbs: [Curb], days: [Day], holidays: [Holiday]) {
+  if not curbs.any(curb => curb.signs.any(sign => sign.has_holiday_exception())) { return }
+  for year in calendar.years_without_holidays(days, holidays) {
+    Log.line("curbs: warning: holidays.csv lists no holiday in {year}")
+  }
 }
 
 // Returns the number of conflicts.

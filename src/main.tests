@@ -400,6 +400,7 @@ test "ordinals pick a month's days, and a sign with no hours this week says so" 
       more_columns: ",season,first_date,last_date",
     )
     expect run_command("city --week 2027-06-01") == CommandResult {
+      stderr: warnings([2027]),
       stdout: """
         Week of Mon 2027-05-31 to Sun 2027-06-06
 

@@ -49,6 +49,8 @@ fn Window.began_yesterday_and_covers(self, dates: Dates, day: Day, minute: Minut
     and @may_begin_on(dates, date)
 }
 
+pub fn Sign.has_holiday_exception(self) -> Bool { @except_holidays != :named([]) }
+
 fn Sign.excepts_a_holiday(self, holidays: [Text]) -> Bool {
   match @except_holidays {
     :every_holiday => not holidays.is_empty()

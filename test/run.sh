@@ -29,7 +29,14 @@ expect_text out 'CONFLICT at Market St east, 50 to 80: M2 and M3'
 expect_exit 1 "$PROGRAM" "$example" --from 2027-01-01 --to 2027-12-31 --curb 'Elm St north'
 expect_text out 'They disagree on 16 dates:'
 
+expect_exit 1 "$PROGRAM" "$example" --week 2028-01-01
+expect_text err 'curbs: warning: holidays.csv lists no holiday in 2028'
+
 if [ -w /dev/full ]; then
+  # A warning that can't be written changes neither the report nor the exit code.
+  expect_exit 1 sh -c '"$0" "$1" --week 2028-01-01 2> /dev/full' "$PROGRAM" "$example"
+  expect_text out 'CONFLICT at Market St east'
+
   expect_exit 3 sh -c '"$0" "$1" --week 2027-01-20 > /dev/full' "$PROGRAM" "$example"
   expect_text err 'the output is incomplete'
   expect_exit 3 sh -c '"$0" "$1" --from 2027-01-01 --to 2027-12-31 > /dev/full' "$PROGRAM" "$example"
