@@ -219,10 +219,14 @@ headers, line ends, rows, quotes, names, zones and the parts of `when` is also t
 input.
 
 A city of 100,000 signs takes a few seconds. Time grows with the square of the signs on any one
-curb, so that 10,000 on a single curb take about a second, and 40,000 about 15. A year's
-audit of 100,000 signs takes about a second, and longer with more conflicts or dates: about 7 seconds
-if 450,000 pairs disagree all year. `--grace` adds about a fifth to a week's report, but much more on
-a stretch with hundreds of bans: 1,000 that begin a minute apart take about 20 seconds.
+curb, so that 10,000 on a single curb take about a second, and 40,000 about 15. `--grace` adds
+about two fifths to a week's report, but much more on a stretch with hundreds of bans: 1,000 that
+begin a minute apart take about 20 seconds.
+
+With four signs on each curb, an audit of 100,000 takes about a second for a year, and 6 for ten. It
+takes longer with more conflicts: about 8 seconds if 450,000 pairs disagree all year. It's much slower
+with many calendar signs on each stretch, even if none conflict. With 20 on each, in alternate weeks
+and with different limits, 100,000 take about 15 seconds for a year, and 2 to 3 minutes for ten.
 
 Indexes and arithmetic that aren't proved safe are checked at run time, as is the rule that a span
 or a run of hours begins before it ends.
