@@ -1138,6 +1138,232 @@ test "files that only come close to a slip get their report, with no warning" wi
   })
 }
 
+test "a curb is cut at a zone's edge only under a sign that excepts it, and a bare one is shown"
+    with scenarios {
+  with_calendar_city(() => {
+    write_file("city/curbs.csv", "curb,length\nElm,100\nAsh,30.25\n")
+    write_file("city/zones.csv", "zone,curb,from,to\nA,Elm,0,60.75\nB,Elm,20,40\n")
+    write_signs([
+      "S2,Elm,12.5,100,limit,park 2h,daily,A,",
+      "S10,Elm,80,100,cleaning,no parking,Thu,,",
+    ])
+    expect run_command("city --week 2027-01-13") == CommandResult {
+      stdout: """
+        Week of Mon 2027-01-11 to Sun 2027-01-17
+
+        Ash, 0 to 30.25
+          Every driver:
+            Mon-Sun  00:00-24:00  park, no limit  no sign
+
+        Elm, 0 to 12.5
+          Every driver:
+            Mon-Sun  00:00-24:00  park, no limit  no sign
+
+        Elm, 12.5 to 60.75
+          S2 (limit, rank 3): park 2h, daily, except permit A
+          Without permit A:
+            Mon-Sun  00:00-24:00  park 2h  S2
+          With permit A:
+            Mon-Sun  00:00-24:00  park, no limit  no sign (permit lifts S2)
+
+        Elm, 60.75 to 80
+          S2 (limit, rank 3): park 2h, daily, except permit A (not valid here)
+          Every driver:
+            Mon-Sun  00:00-24:00  park 2h  S2
+
+        Elm, 80 to 100
+          S10 (cleaning, rank 2): no parking, Thu
+          S2 (limit, rank 3): park 2h, daily, except permit A (not valid here)
+          Every driver:
+            Mon-Wed,Fri-Sun  00:00-24:00  park 2h     S2
+            Thu              00:00-24:00  no parking  S10
+
+        No conflicts this week.
+
+        """,
+    }
+  })
+}
+
+test "a permit may expose a lower ban, and permits are named in the order given" with scenarios {
+  with_calendar_city(() => {
+    write_signs([
+      "T1,Elm,0,100,temporary,park 30m,Mon,A,",
+      "C1,Elm,0,100,cleaning,no parking,Mon 09:00-11:00,,",
+      "L1,Elm,0,100,limit,park 2h,Tue,B,",
+    ])
+    expect run_command("city --week 2027-01-13 --permit B --permit A") == CommandResult {
+      stdout: """
+        Week of Mon 2027-01-11 to Sun 2027-01-17
+
+        Elm, 0 to 100
+          C1 (cleaning, rank 2): no parking, Mon 09:00-11:00
+          L1 (limit, rank 3): park 2h, Tue, except permit B
+          T1 (temporary, rank 1): park 30m, Mon, except permit A
+          With permit B and A:
+            Mon      00:00-09:00  park, no limit  no sign (permit lifts T1)
+                     09:00-11:00  no parking      C1 (permit lifts T1)
+                     11:00-24:00  park, no limit  no sign (permit lifts T1)
+            Tue      00:00-24:00  park, no limit  no sign (permit lifts L1)
+            Wed-Sun  00:00-24:00  park, no limit  no sign
+
+        No conflicts this week.
+
+        """,
+    }
+  })
+}
+
+test "the heading lists holidays by date and name, from the Sunday before" with scenarios {
+  with_calendar_city(() => {
+    write_file(
+      "city/holidays.csv",
+      "date,holiday\n2027-07-07,Parade\n2027-07-04,Independence Day\n2027-07-07,Fair\n",
+    )
+    write_signs([
+      "N1,Elm,0,100,overnight,no parking,Sun 22:00-06:00,,all",
+      "C1,Elm,0,100,cleaning,no parking,Wed 09:00-11:00,,Fair",
+    ])
+    expect run_command("city --week 2027-07-07") == CommandResult {
+      stdout: """
+        Week of Mon 2027-07-05 to Sun 2027-07-11
+        Holiday on the Sunday before: Independence Day
+        Holiday on Wed 2027-07-07: Fair
+        Holiday on Wed 2027-07-07: Parade
+
+        Elm, 0 to 100
+          C1 (cleaning, rank 2): no parking, Wed 09:00-11:00, except Fair
+          N1 (overnight, rank 2): no parking, Sun 22:00-06:00, except holidays
+          Every driver:
+            Mon          00:00-06:00  park, no limit  no sign (holiday lifts N1)
+                         06:00-24:00  park, no limit  no sign
+            Tue,Thu-Sat  00:00-24:00  park, no limit  no sign
+            Wed          00:00-09:00  park, no limit  no sign
+                         09:00-11:00  park, no limit  no sign (holiday lifts C1)
+                         11:00-24:00  park, no limit  no sign
+            Sun          00:00-22:00  park, no limit  no sign
+                         22:00-24:00  no parking      N1
+
+        No conflicts this week.
+
+        """,
+    }
+  })
+}
+
+test "a grace period doesn't resume after flagged time" with scenarios {
+  with_calendar_city(() => {
+    write_signs([
+      "T1,Elm,0,100,temporary,no parking,Tue 09:00-12:00,,",
+      "C1,Elm,0,100,cleaning,no parking,Tue 09:03-09:05,A,",
+      "D1,Elm,0,100,loading,park 30m,Tue 09:03-09:05,,",
+    ])
+    expect run_command("city --week 2027-01-13 --grace 10") == CommandResult {
+      exit_code: 1,
+      stdout: """
+        Week of Mon 2027-01-11 to Sun 2027-01-17
+
+        Elm, 0 to 100
+          C1 (cleaning, rank 2): no parking, Tue 09:03-09:05, except permit A
+          D1 (loading, rank 2): park 30m, Tue 09:03-09:05
+          T1 (temporary, rank 1): no parking, Tue 09:00-12:00
+          Without permit A:
+            Mon,Wed-Sun  00:00-24:00  park, no limit      no sign
+            Tue          00:00-09:00  park, no limit      no sign
+                         09:00-09:03  park, grace period  T1
+                         09:03-12:00  no parking          T1
+                         12:00-24:00  park, no limit      no sign
+          With permit A:
+            Mon,Wed-Sun  00:00-24:00  park, no limit      no sign
+            Tue          00:00-09:00  park, no limit      no sign
+                         09:00-09:10  park, grace period  T1
+                         09:10-12:00  no parking          T1
+                         12:00-24:00  park, no limit      no sign
+
+        1 conflict this week:
+
+        CONFLICT at Elm, 0 to 100: C1 and D1
+          C1 (cleaning, rank 2): no parking, Tue 09:03-09:05, except permit A
+          D1 (loading, rank 2): park 30m, Tue 09:03-09:05
+          They disagree:
+            Tue  09:03-09:05
+
+        """,
+    }
+  })
+}
+
+test "a spreadsheet's export is read, whatever its columns' order and case" with scenarios {
+  with_calendar_city(() => {
+    write_file(
+      "city/signs.csv",
+      "\u{feff}Rule, ID ,when,curb,to,from,kind,notes,except_holidays,except_permits\r\n"
+        + ",,\r\nPark 90m,L1,Fri-Mon 08:00-18:00, Elm ,100,0,limit,faded,,\r\n\r\n",
+    )
+    expect run_command("city --week 2027-01-13") == CommandResult {
+      stdout: """
+        Week of Mon 2027-01-11 to Sun 2027-01-17
+
+        Elm, 0 to 100
+          L1 (limit, rank 3): park 1h30m, Fri-Mon 08:00-18:00
+          Every driver:
+            Mon,Fri-Sun  00:00-08:00  park, no limit  no sign
+                         08:00-18:00  park 1h30m      L1
+                         18:00-24:00  park, no limit  no sign
+            Tue-Thu      00:00-24:00  park, no limit  no sign
+
+        No conflicts this week.
+
+        """,
+    }
+  })
+}
+
+test "the longest audit finds each leap day, and one more date is refused" with scenarios {
+  with_calendar_city(() => {
+    write_file("city/holidays.csv", "date,holiday\n2027-01-01,New Year\n")
+    write_signs(
+      [
+        "L1,Elm,0,60,limit,park 2h,daily 08:00-18:00,,all,Feb 29 to Feb 29,,",
+        "L2,Elm,40,100,limit,park 1h,daily 17:00-20:00,,,,,",
+      ],
+      more_columns: ",season,first_date,last_date",
+    )
+    expect run_command("city --from 2027-01-01 --to 2037-01-07") == CommandResult {
+      exit_code: 1,
+      stderr: warnings(List.filled_by(10, offset => 2028 + offset)),
+      stdout: """
+        Audit of Fri 2027-01-01 to Wed 2037-01-07
+
+        1 conflict on these dates:
+
+        CONFLICT at Elm, 40 to 60: L1 and L2
+          L1 (limit, rank 3): park 2h, daily 08:00-18:00, Feb 29 to Feb 29, except holidays
+          L2 (limit, rank 3): park 1h, daily 17:00-20:00
+          They disagree on 3 dates:
+            first  Tue 2028-02-29  17:00-18:00
+            last   Fri 2036-02-29  17:00-18:00
+
+        """,
+    }
+
+    expect run_command("city --from 2027-01-01 --to 2037-01-08")
+      == refusal("--from and --to can cover at most 3,660 dates (see --help)")
+  })
+}
+
+test "a missing column is named ahead of a misspelled one" with scenarios {
+  with_calendar_city(() => {
+    write_file(
+      "city/signs.csv",
+      "\n\nid,curb,from,to,kind,rule,when,except_permits,last date\n"
+        + "L1,Elm,0,100,limit,park 2h,daily,,\n",
+    )
+    expect run_command("city --week 2027-01-13")
+      == refusal("signs.csv:3: the header lacks except_holidays")
+  })
+}
+
 test "a reader that goes away ends the tool with 141" with scenarios {
   with_city(() => {
     process = start_command("city --week 2027-01-06")
