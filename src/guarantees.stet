@@ -7,7 +7,9 @@ import ./calendar { Day, Holiday, Minute, days_through, week_of }
 import ./conflicts { Conflict, contradict, find, is_between, is_real, lists_minute, misses_nothing }
 import ./curbs { Curb, Stretch, has_its_signs, has_its_zones, have_same_items, permit_counts }
 import ./signs { Distance, Sign }
-import ./timetable { Grace, Period, is_excused, is_right_under, is_undisputed, periods_for }
+import ./timetable {
+  Grace, Period, binding_signs, is_excused, is_right_under, is_undisputed, periods_for,
+}
 
 pub data Visit { point: Distance, day: Day, minute: Minute, held: List<Text> }
 
@@ -282,11 +284,7 @@ proof fn stretch_speaks_for_curb(answer: Answer, curb: Curb, visit: Visit, stret
   claim is_right(answer, curb, visit)
 
   posting = stretch.posting
-  on_stretch = posting.signs.filter(sign => {
-    sign.is_in_force([], visit.day, visit.minute)
-      and not is_excused(sign, posting.zones, visit.held)
-  })
-
+  on_stretch = binding_signs(posting, visit.held, visit.day, visit.minute)
   on_curb = curb.signs.filter(sign => binds(sign, curb, visit))
   prove follows_from(answer, on_stretch)
   prove every name: Text {

@@ -258,8 +258,46 @@ pub fn Sign.next_change(self, day: Day, minute: Minute) -> Int {
   next
 }
 
+// Returns the next minute at which any sign's hours begin or end, or else the end of the day.
+pub fn next_change(signs: [Frozen<Sign>], day: Day, minute: Minute) -> Int {
+  claim minute < result <= minutes_per_day
+  claim are_steady(signs, day, minute, result)
+
+  var next = minutes_per_day
+  for sign in signs { next = min(next, sign.next_change(day, minute)) }
+  next
+}
+
+// The same signs bind a driver until some sign's hours begin or end.
+pub proof fn same_signs_bind(
+  signs: [Frozen<Sign>],
+  permits: [Text],
+  day: Day,
+  start: Minute,
+  end: Int,
+  minute: Minute,
+) {
+  require start <= minute < end and are_steady(signs, day, start, end)
+
+  claim every sign in signs {
+    sign.is_in_force(permits, day, start) == sign.is_in_force(permits, day, minute)
+  }
+
+  claim identical(
+    signs.filter(sign => sign.is_in_force(permits, day, start)),
+    signs.filter(sign => sign.is_in_force(permits, day, minute)),
+  )
+}
+
+// No sign's hours begin or end between these two minutes.
+pub spec fn are_steady(signs: [Frozen<Sign>], day: Day, from: Int, to: Int) -> Bool {
+  every sign in signs {
+    every window in sign.windows { is_steady(window, day, from, to) }
+  }
+}
+
 // The window neither begins nor ends between these two minutes.
-pub spec fn is_steady(window: Window, day: Day, from: Int, to: Int) -> Bool {
+spec fn is_steady(window: Window, day: Day, from: Int, to: Int) -> Bool {
   if window.weekday == day.weekday {
     not (from < window.start < to) and not (from < window.end < to)
   } else {

@@ -2,7 +2,7 @@
 import ./answers { Answer, Standing, decide, follows_from, is_disputed, standing }
 import ./calendar { Day, Holiday, Minute, is_true_to_calendar, minutes_per_day }
 import ./curbs { Posting }
-import ./signs { Sign, is_steady, names_holiday, names_permit }
+import ./signs { Sign, are_steady, names_holiday, names_permit, next_change, same_signs_bind }
 
 pub type Cause = permit | holiday
 
@@ -68,7 +68,10 @@ fn lifted_at(
   minute: Minute,
   answer: Answer,
 ) -> List<Lift> {
-  claim every lift in result { signs.has(lift.sign) and is_true(lift, permits, day, minute) }
+  claim every lift in result {
+    signs.has(lift.sign) and is_lifted_as_noted(lift, permits, day, minute)
+  }
+
   claim notes_the_right_signs(result, answer, signs, permits, day, minute)
 
   signs
@@ -81,17 +84,6 @@ fn lifted_at(
       sign,
       cause: if sign.excepts_a_permit(permits) { :permit } else { :holiday },
     })
-}
-
-fn next_change(signs: [Frozen<Sign>], day: Day, minute: Minute) -> Int {
-  claim minute < result <= minutes_per_day
-  claim every sign in signs {
-    every window in sign.windows { is_steady(window, day, minute, result) }
-  }
-
-  var next = minutes_per_day
-  for sign in signs { next = min(next, sign.next_change(day, minute)) }
-  next
 }
 
 // Returns when the driver's time to move runs out, for a ban that's the answer at `minute`. That's
@@ -189,9 +181,7 @@ pub fn periods_for(posting: Posting, held: [Text], day: Day, grace: Grace? = non
   prove every minute in 0..1440 {
     identical(
       posting.signs.filter(sign => sign.is_in_force(permits, day, minute)),
-      posting.signs.filter(sign => {
-        sign.is_in_force([], day, minute) and not is_excused(sign, posting.zones, held)
-      }),
+      binding_signs(posting, held, day, minute),
     )
   }
 
@@ -236,7 +226,7 @@ fn periods(signs: [Frozen<Sign>], permits: [Text], day: Day, grace: Grace? = non
     change = next_change(signs, day, start)
     end = if is_grace { min(change, deadline) } else { change }
     prove every minute in start..end { answer == answer_at(signs, permits, day, minute) } by {
-      answer_is_steady(signs, permits, day, start, end, minute)
+      same_signs_bind(signs, permits, day, start, end, minute)
     }
 
     if grace is some(given) {
@@ -281,28 +271,7 @@ pub proof fn grace_is_brief(
   }
 }
 
-// The answer stays the same until some sign's hours begin or end.
-proof fn answer_is_steady(
-  signs: [Frozen<Sign>],
-  permits: [Text],
-  day: Day,
-  start: Minute,
-  end: Int,
-  minute: Minute,
-) {
-  require start <= minute < end
-  require every sign in signs {
-    every window in sign.windows { is_steady(window, day, start, end) }
-  }
-
-  claim answer_at(signs, permits, day, start) == answer_at(signs, permits, day, minute)
-
-  prove every sign in signs {
-    sign.is_in_force(permits, day, start) == sign.is_in_force(permits, day, minute)
-  }
-}
-
-// So does the driver's standing, on the day or its eve.
+// A driver's standing stays the same until some sign's hours begin or end, on the day or its eve.
 proof fn standing_is_steady(
   grace: Grace,
   signs: [Frozen<Sign>],
@@ -316,38 +285,13 @@ proof fn standing_is_steady(
   require (midnight == 0 and identical(its_day, day))
     or (midnight == -1440 and identical(its_day, grace.eve))
   require midnight <= start < end <= midnight + 1440
-  require every sign in signs {
-    every window in sign.windows { is_steady(window, its_day, start - midnight, end - midnight) }
-  }
+  require are_steady(signs, its_day, start - midnight, end - midnight)
 
   claim every minute in start..end {
     standing_at(grace, signs, permits, day, minute)
       == standing_at(grace, signs, permits, day, start)
   } by {
     same_signs_bind(signs, permits, its_day, start - midnight, end - midnight, minute - midnight)
-  }
-}
-
-proof fn same_signs_bind(
-  signs: [Frozen<Sign>],
-  permits: [Text],
-  day: Day,
-  start: Minute,
-  end: Int,
-  minute: Minute,
-) {
-  require start <= minute < end
-  require every sign in signs {
-    every window in sign.windows { is_steady(window, day, start, end) }
-  }
-
-  claim identical(
-    signs.filter(sign => sign.is_in_force(permits, day, start)),
-    signs.filter(sign => sign.is_in_force(permits, day, minute)),
-  )
-
-  prove every sign in signs {
-    sign.is_in_force(permits, day, start) == sign.is_in_force(permits, day, minute)
   }
 }
 
@@ -359,6 +303,18 @@ spec fn fills_the_day(all: [Period]) -> Bool {
     and every i in 1..all.size { all[i - 1].end == all[i].start }
 }
 
+// The signs that bind a driver who holds these permits, at this place and minute.
+pub spec fn binding_signs(
+  posting: Posting,
+  held: [Text],
+  day: Day,
+  minute: Minute,
+) -> [Frozen<Sign>] {
+  posting.signs.filter(sign => {
+    sign.is_in_force([], day, minute) and not is_excused(sign, posting.zones, held)
+  })
+}
+
 pub spec fn is_right_under(
   answer: Answer,
   posting: Posting,
@@ -366,15 +322,11 @@ pub spec fn is_right_under(
   day: Day,
   minute: Minute,
 ) -> Bool {
-  follows_from(answer, posting.signs.filter(sign => {
-    sign.is_in_force([], day, minute) and not is_excused(sign, posting.zones, held)
-  }))
+  follows_from(answer, binding_signs(posting, held, day, minute))
 }
 
 pub spec fn is_undisputed(posting: Posting, held: [Text], day: Day, minute: Minute) -> Bool {
-  standing(posting.signs.filter(sign => {
-    sign.is_in_force([], day, minute) and not is_excused(sign, posting.zones, held)
-  })) is not :flagged
+  standing(binding_signs(posting, held, day, minute)) is not :flagged
 }
 
 pub spec fn is_excused(sign: Sign, zones: [Text], held: [Text]) -> Bool {
@@ -391,8 +343,9 @@ spec fn allows_more_than(answer: Answer, minutes: Int) -> Bool {
 
 spec fn has_right_lifts(period: Period, signs: [Frozen<Sign>], permits: [Text], day: Day) -> Bool {
   (every lift in period.lifted {
-    signs.has(lift.sign)
-      and every minute in period.start..period.end { is_true(lift, permits, day, minute) }
+    signs.has(lift.sign) and every minute in period.start..period.end {
+      is_lifted_as_noted(lift, permits, day, minute)
+    }
   })
     and every minute in period.start..period.end {
       notes_the_right_signs(period.lifted, period.answer, signs, permits, day, minute)
@@ -418,7 +371,7 @@ spec fn notes_the_right_signs(
 
 // The sign's hours are running, it isn't in force, and it names the permit or the holiday. A
 // holiday gets the credit only if no permit lifts the sign.
-spec fn is_true(lift: Lift, permits: [Text], day: Day, minute: Minute) -> Bool {
+spec fn is_lifted_as_noted(lift: Lift, permits: [Text], day: Day, minute: Minute) -> Bool {
   lift.sign.is_scheduled(day, minute)
     and not lift.sign.is_in_force(permits, day, minute)
     and match lift.cause {
