@@ -6,10 +6,9 @@ import ./audit { Finding, findings, is_accurate, shared_days }
 import ./calendar { Day, Holiday, Minute, days_through, week_of }
 import ./conflicts { Conflict, contradict, find, is_between, is_real, lists_minute, misses_nothing }
 import ./curbs { Curb, Stretch, has_its_signs, has_its_zones, have_same_items, permit_counts }
+import ./grace { Grace }
 import ./signs { Distance, Sign }
-import ./timetable {
-  Grace, Period, binding_signs, is_excused, is_right_under, is_undisputed, periods_for,
-}
+import ./timetable { Period, binding_signs, is_excused, is_right_under, is_undisputed, periods_for }
 
 pub data Visit { point: Distance, day: Day, minute: Minute, held: List<Text> }
 

@@ -12,10 +12,10 @@ import ./audit
 import ./calendar { Day, Holiday }
 import ./conflicts
 import ./curbs { Curb }
+import ./grace { Grace, GraceMinutes }
 import ./inventory
 import ./report
 import ./sheets
-import ./timetable { Grace, GraceMinutes }
 
 // Prints a week's parking timetable for each stretch of curb, and exits with 1 if signs conflict.
 data Options {

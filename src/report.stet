@@ -6,9 +6,10 @@ import ./audit { DatedHours, Finding }
 import ./calendar { Day, Weekday, weekday_names }
 import ./conflicts { Conflict }
 import ./curbs { Posting, Stretch }
+import ./grace { Grace }
 import ./notation { days_text, distance_text, hours_text, rule_text, season_text }
 import ./signs { Sign, Span }
-import ./timetable { Grace, Period, periods_for }
+import ./timetable { Period, periods_for }
 
 pub fn heading(week: [Day]) -> Text {
   monday = week[0]
