@@ -16,6 +16,13 @@ pub fn Grace.new(minutes: GraceMinutes, day: Day, holidays: [Holiday]) -> Grace 
   Grace { minutes, eve: Day(yesterday, holidays) }
 }
 
+// A day of a timetable, which has no `grace` unless that was asked for.
+pub type DayWithGrace { pub readonly day: Day, pub readonly grace: Grace? }
+
+pub fn DayWithGrace.new(day: Day, minutes: GraceMinutes?, holidays: [Holiday]) -> DayWithGrace {
+  DayWithGrace { day, grace: minutes.map(given => Grace(given, day, holidays)) }
+}
+
 // Returns when the driver's time to move runs out, for a ban that's the answer at `minute`, or none
 // if that minute isn't in a grace period. The eve's minutes count as negative.
 pub fn Grace.deadline(

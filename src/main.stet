@@ -12,7 +12,7 @@ import ./audit
 import ./calendar { Day, Holiday }
 import ./conflicts
 import ./curbs { Curb }
-import ./grace { Grace, GraceMinutes }
+import ./grace { DayWithGrace, GraceMinutes }
 import ./inventory
 import ./report
 import ./sheets
@@ -106,8 +106,8 @@ fn run(options: Options) -> u8 {
 
   conflict_count = match scope {
     :week(_) => {
-      graces = days.map(day => options.grace.map(minutes => Grace(minutes, day, city.holidays)))
-      print_week(city.curbs, days, graces, permits, options.conflicts)
+      week = days.map(day => DayWithGrace(day, options.grace, city.holidays))
+      print_week(city.curbs, week, permits, options.conflicts)
     }
     :range(_, _) => print_audit(city.curbs, days)
   } catch e {
@@ -125,21 +125,16 @@ fn warn_of_unlisted_years(curbs: [Curb], days: [Day], holidays: [Holiday]) {
 }
 
 // Returns the number of conflicts.
-fn print_week(
-  curbs: [Curb],
-  week: [Day],
-  graces: [Grace?],
-  permits: [Text],
-  only_conflicts: Bool,
-) -> Int {
-  flagged = curbs.map(curb => conflicts.find(curb.signs, week))
+fn print_week(curbs: [Curb], week: [DayWithGrace], permits: [Text], only_conflicts: Bool) -> Int {
+  days = week.map(today => today.day)
+  flagged = curbs.map(curb => conflicts.find(curb.signs, days))
   conflict_count = flagged.sum(found => found.size)
   io.with_stdout(add => {
-    add(report.heading(week))
+    add(report.heading(days))
     if not only_conflicts {
       for curb in curbs {
         for stretch in curb.stretches() {
-          add(report.stretch_text(curb.name, stretch, week, graces, permits))
+          add(report.stretch_text(curb.name, stretch, week, permits))
         }
       }
     }

@@ -6,7 +6,8 @@ import ./audit { DatedHours, Finding }
 import ./calendar { Day, Weekday, weekday_names }
 import ./conflicts { Conflict }
 import ./curbs { Posting, Stretch }
-import ./grace { Grace }
+import ./drivers { Driver, drivers_for }
+import ./grace { DayWithGrace }
 import ./notation { days_text, distance_text, hours_text, rule_text, season_text }
 import ./signs { Sign, Span }
 import ./timetable { Period, periods_for }
@@ -28,35 +29,15 @@ pub fn audit_heading(days: [Day]) -> Text {
 
 fn date_text(date: time.Date) -> Text { "{weekday_names[date.weekday() - 1]} {date}" }
 
-// With no `permits`, there's a timetable for a driver without one, and one for each permit that
-// counts on the stretch. `graces` has an item for each day of the week.
-pub fn stretch_text(
-  curb: Str,
-  stretch: Stretch,
-  week: [Day],
-  graces: [Grace?],
-  permits: [Text],
-) -> Text {
+pub fn stretch_text(curb: Str, stretch: Stretch, week: [DayWithGrace], permits: [Text]) -> Text {
   posting = stretch.posting
-  zones = posting.zones
   var text = "\n{place_text(curb, stretch.span)}\n"
   for sign in posting.signs {
-    remark = if week.any(day => sign.has_hours_on(day)) { "" } else { " (not this week)" }
-    text.add("  {sign_text(sign, zones)}{remark}\n")
+    remark = if week.any(today => sign.has_hours_on(today.day)) { "" } else { " (not this week)" }
+    text.add("  {sign_text(sign, posting.zones)}{remark}\n")
   }
 
-  if not permits.is_empty() {
-    text.add(week_text("With permit {permits.join(" and ")}", posting, permits, week, graces))
-  } else if zones.is_empty() {
-    text.add(week_text("Every driver", posting, [], week, graces))
-  } else {
-    text.add(week_text("Without permit {zones.join(" or ")}", posting, [], week, graces))
-    alone = if zones.size > 1 { " alone" } else { "" }
-    for zone in zones {
-      text.add(week_text("With permit {zone}{alone}", posting, [zone], week, graces))
-    }
-  }
-
+  for driver in drivers_for(posting, permits) { text.add(week_text(driver, posting, week)) }
   text
 }
 
@@ -116,14 +97,23 @@ fn sign_text(sign: Sign, valid_permits: [Text]) -> Text {
   "{sign.id} ({sign.kind}, rank {sign.rank}): {rule_text(sign.rule)}, {when}{except}"
 }
 
-fn week_text(driver: Str, posting: Posting, held: [Text], week: [Day], graces: [Grace?]) -> Text {
-  days = week.map(day => {
-    rows =
-      periods_for(posting, held, day, graces[day.weekday - 1]).map(period => period_cells(period))
-    DayRows { weekday: day.weekday, rows }
+fn week_text(driver: Driver, posting: Posting, week: [DayWithGrace]) -> Text {
+  held = driver.permits()
+  days = week.map(today => {
+    periods = periods_for(posting, held, today.day, today.grace)
+    DayRows { weekday: today.day.weekday, rows: periods.map(period => period_cells(period)) }
   })
 
-  table_text(driver, days)
+  table_text(driver_text(driver), days)
+}
+
+fn driver_text(driver: Driver) -> Text {
+  match driver {
+    :anyone => "Every driver"
+    :without(permits) => "Without permit {permits.join(" or ")}"
+    :holding(permits) => "With permit {permits.join(" and ")}"
+    :holding_alone(permit) => "With permit {permit} alone"
+  }
 }
 
 type DayRows { weekday: Weekday, rows: List<List<Text>> }
