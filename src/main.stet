@@ -13,7 +13,7 @@ import ./calendar { Day, Holiday }
 import ./conflicts
 import ./curbs { Curb }
 import ./grace { DayWithGrace, GraceMinutes }
-import ./inventory
+import ./inventory { City }
 import ./report
 import ./sheets
 
@@ -61,7 +61,29 @@ fn Options.scope(self) -> Scope {
   fail Failure.bad_input(["{problem} (see --help)"])
 }
 
-fn read_city(folder: Path) -> inventory.City {
+// What --curb and --permit choose from a city.
+type Selection { curbs: List<Curb>, permits: List<Text> }
+
+fn Options.select(self, take curbs: List<Curb>, zones: Set<Text>) -> Selection {
+  permits: List<Text> = @permit.map(permit => "{unicode.trim(permit)}")
+  for permit in permits {
+    if not zones.has(permit) {
+      fail Failure.bad_input(["--permit: zone \"{permit}\" isn't in zones.csv"])
+    }
+  }
+
+  if @curb is some(given) {
+    name = unicode.trim(given)
+    curbs.retain(curb => curb.name == name)
+    if curbs.is_empty() {
+      fail Failure.bad_input(["--curb: \"{name}\" isn't in curbs.csv"])
+    }
+  }
+
+  Selection { curbs, permits }
+}
+
+fn read_city(folder: Path) -> City {
   files = inventory.Files {
     curbs: read_file("{folder}/curbs.csv"),
     precedence: read_file("{folder}/precedence.csv"),
@@ -79,44 +101,36 @@ fn read_file(path: Path) -> Text {
 
 fn run(options: Options) -> u8 {
   scope = options.scope()
-  var city = read_city(options.folder.path())
-  days = match scope {
-    :week(date) => calendar.week_of(date, city.holidays)
-      else fail Failure.bad_input(["--week: that week isn't all within the years 0 to 9999"])
-    :range(from, to) => calendar.days_through(from, to, city.holidays)
-  }
-
-  permits: List<Text> = options.permit.map(permit => "{unicode.trim(permit)}")
-  for permit in permits {
-    if not city.permits.has(permit) {
-      fail Failure.bad_input(["--permit: zone \"{permit}\" isn't in zones.csv"])
-    }
-  }
-
-  if options.curb is some(given) {
-    name = unicode.trim(given)
-    city.curbs.retain(curb => curb.name == name)
-    if city.curbs.is_empty() {
-      fail Failure.bad_input(["--curb: \"{name}\" isn't in curbs.csv"])
-    }
-  }
-
-  // This comes after every refusal, since a refused run has no warning.
-  warn_of_unlisted_years(city.curbs, days, city.holidays)
-
+  city = read_city(options.folder.path())
   conflict_count = match scope {
-    :week(_) => {
-      week = days.map(day => DayWithGrace(day, options.grace, city.holidays))
-      print_week(city.curbs, week, permits, options.conflicts)
-    }
-    :range(_, _) => print_audit(city.curbs, days)
-  } catch e {
+    :week(date) => run_week(options, city, date)
+    :range(from, to) => run_audit(options, city, from, to)
+  } catch io.Error(e) {
     fail Failure.output_lost("the output is incomplete: {e}")
   }
 
   if conflict_count == 0 { 0 } else { 1 }
 }
 
+// Returns the number of conflicts.
+fn run_week(options: Options, take city: City, date: time.Date) -> Int {
+  days = calendar.week_of(date, city.holidays)
+    else fail Failure.bad_input(["--week: that week isn't all within the years 0 to 9999"])
+  week = days.map(day => DayWithGrace(day, options.grace, city.holidays))
+  selection = options.select(take city.curbs, city.permits)
+  warn_of_unlisted_years(selection.curbs, days, city.holidays)
+  print_week(selection.curbs, week, selection.permits, options.conflicts)
+}
+
+// Returns the number of conflicts.
+fn run_audit(options: Options, take city: City, from: time.Date, to: time.Date) -> Int {
+  days = calendar.days_through(from, to, city.holidays)
+  selection = options.select(take city.curbs, city.permits)
+  warn_of_unlisted_years(selection.curbs, days, city.holidays)
+  print_audit(selection.curbs, days)
+}
+
+// Call this after every refusal, since a refused run has no warning.
 fn warn_of_unlisted_years(curbs: [Curb], days: [Day], holidays: [Holiday]) {
   if not curbs.any(curb => curb.signs.any(sign => sign.has_holiday_exception())) { return }
   for year in calendar.years_without_holidays(days, holidays) {
