@@ -1,24 +1,43 @@
-// These tests run the real main on a simulated machine, which has the example city in city/.
+// These tests run the real main on a simulated machine, which has a city's files in city/.
 import server/scenarios { CommandResult, run_command, start_command, write_file }
 import ./model { Audit, Request, TimeToMove, Town }
 import ./samples { line_break, respelled, wrong_line_end }
 
 const example = embed "../example/"
 
-fn with_city(scene: fn()) {
-  scenarios.run(main, autostart: false, files: [("city/README", "")], () => {
+fn with_empty_folder(scene: fn()) {
+  scenarios.run(main, autostart: false, files: [("city/README", "")], scene)
+}
+
+// The city in example/.
+fn with_example(scene: fn()) {
+  with_empty_folder(() => {
     for (name, contents) in example { write_file("city/{name}", contents) }
     scene()
   })
 }
 
-// A smaller city, with one curb and two citywide zones.
+const elm_precedence = """
+  kind,rank
+  event,1
+  fire,1
+  temporary,1
+  cleaning,2
+  loading,2
+  overnight,2
+  resident,2
+  limit,3
+
+  """
+
+// A city with one curb, on all of which permits A and B are valid. It has no holidays, and the test
+// writes its signs.
 fn with_elm(scene: fn()) {
-  with_city(() => {
+  with_empty_folder(() => {
     write_file("city/curbs.csv", "curb,length\nElm,100\n")
-    write_file("city/precedence.csv", "kind,rank\nfire,1\nevent,1\nresident,2\nlimit,3\n")
-    write_file("city/zones.csv", "zone,curb,from,to\nA,*,,\nB,*,,\n")
-    write_file("city/holidays.csv", "date,holiday\n2027-01-18,MLK\n")
+    write_file("city/precedence.csv", elm_precedence)
+    write_file("city/zones.csv", "zone,curb,from,to\nA,Elm,0,100\nB,*,,\n")
+    write_file("city/holidays.csv", "date,holiday\n")
     scene()
   })
 }
@@ -32,9 +51,13 @@ fn refusal(message: Str) -> CommandResult {
   CommandResult { exit_code: 2, stderr: "curbs: {message}\n" }
 }
 
+fn warnings(years: [Int]) -> Text {
+  years.map(year => "curbs: warning: holidays.csv lists no holiday in {year}\n").join("")
+}
+
 test "a curb has a timetable for each stretch, and for each permit that counts there"
     with scenarios {
-  with_city(() => {
+  with_example(() => {
     write_signs([
       "E1,Elm St north,15,120,time limit,park 2h,Mon-Fri,A,all",
       "E2,Elm St north,0,90,overnight ban,no parking,Sun 22:00-06:00,,all",
@@ -86,7 +109,7 @@ test "a curb has a timetable for each stretch, and for each permit that counts t
 }
 
 test "a driver may hold several permits, and each counts only in its zone" with scenarios {
-  with_city(() => {
+  with_example(() => {
     write_signs([
       "E1,Elm St north,0,120,time limit,park 2h,daily,A,",
       "E2,Elm St north,0,120,overnight ban,no parking,daily,truck,",
@@ -101,7 +124,7 @@ test "a driver may hold several permits, and each counts only in its zone" with 
 }
 
 test "each timetable says whose it is, and a third permit counts too" with scenarios {
-  with_city(() => {
+  with_example(() => {
     write_file("city/zones.csv", "zone,curb,from,to\nC,*,,\nB,*,,\nA,*,,\n")
     write_signs(["E1,Elm St north,0,120,fire access,no parking,daily,C;B,"])
     elm = "city --week 2027-01-06 --curb 'Elm St north'"
@@ -123,7 +146,7 @@ test "each timetable says whose it is, and a third permit counts too" with scena
 }
 
 test "two holidays on one date both count, in whichever order they're listed" with scenarios {
-  with_city(() => {
+  with_example(() => {
     rows = each("2027-01-06,Epiphany\n2027-01-06,Fair", "2027-01-06,Fair\n2027-01-06,Epiphany")
     write_file("city/holidays.csv", "date,holiday\n{rows}\n")
     write_signs([
@@ -138,7 +161,7 @@ test "two holidays on one date both count, in whichever order they're listed" wi
 }
 
 test "a holiday on the Sunday before the week lifts Monday's small hours" with scenarios {
-  with_city(() => {
+  with_example(() => {
     printed = run_command("city --week 2027-07-05").stdout
     expect printed.contains("Holiday on the Sunday before: Independence Day\n")
     expect printed.contains("Mon      00:00-06:00  park, no limit  no sign (holiday lifts M1)\n")
@@ -146,7 +169,7 @@ test "a holiday on the Sunday before the week lifts Monday's small hours" with s
 }
 
 test "a conflict is flagged with its place, hours and signs" with scenarios {
-  with_city(() => {
+  with_example(() => {
     expect run_command("city --week 2027-01-20 --conflicts") == CommandResult {
       exit_code: 1,
       stdout: """
@@ -172,6 +195,7 @@ test "a conflict is flagged with its place, hours and signs" with scenarios {
 test "rival permit signs are flagged, even where one of the permits isn't valid" with scenarios {
   with_elm(() => {
     write_file("city/zones.csv", "zone,curb,from,to\nA,Elm,0,60\nB,Elm,60,100\n")
+    write_file("city/holidays.csv", "date,holiday\n2027-01-18,MLK\n")
     write_signs([
       "P1,Elm,0,70,resident,no parking,Mon-Fri 08:00-18:00,A,all",
       "P2,Elm,60,100,resident,no parking,daily 17:00-09:00,B,",
@@ -252,7 +276,7 @@ test "bans agree if one excepts all that the other does, and so do equal stays" 
 }
 
 test "a conflict is still flagged for a driver whose permit avoids it" with scenarios {
-  with_city(() => {
+  with_example(() => {
     outcome = run_command("city --week 2027-01-20 --permit truck")
     expect outcome.exit_code == 1 and outcome.stdout.contains("CONFLICT at Market St east")
     expect not outcome.stdout.contains("do not park")
@@ -260,7 +284,7 @@ test "a conflict is still flagged for a driver whose permit avoids it" with scen
 }
 
 test "spaces around a name are ignored in an option, as they are in a file" with scenarios {
-  with_city(() => {
+  with_example(() => {
     expect run_command("city --week 2027-01-06 --curb ' Elm St north ' --permit 'A '")
       == run_command("city --week 2027-01-06 --curb 'Elm St north' --permit A")
   })
@@ -268,7 +292,7 @@ test "spaces around a name are ignored in an option, as they are in a file" with
 
 test "a second curb or week is refused, so that the first one's conflicts can't be dropped"
     with scenarios {
-  with_city(() => {
+  with_example(() => {
     expect run_command("city --week 2027-01-06 --curb 'Market St east' --curb 'Elm St north'")
       == refusal("--curb was given twice (see --help)")
     expect run_command("city --week 2027-01-06 --week 2027-01-20")
@@ -277,7 +301,7 @@ test "a second curb or week is refused, so that the first one's conflicts can't 
 }
 
 test "a wrong option or file is refused before anything is printed" with scenarios {
-  with_city(() => {
+  with_example(() => {
     expect run_command("city").exit_code == 2
     expect run_command("city --week 2027-02-30").exit_code == 2
     expect run_command("city --week 9999-12-31")
@@ -375,21 +399,8 @@ test "days with no hours are all day if no later part has hours" with scenarios 
   })
 }
 
-// Elm again, with no holidays, and the kinds of sign that follow the calendar.
-fn with_calendar_city(scene: fn()) {
-  with_elm(() => {
-    write_file(
-      "city/precedence.csv",
-      "kind,rank\ntemporary,1\ncleaning,2\novernight,2\nloading,2\nlimit,3\n",
-    )
-    write_file("city/zones.csv", "zone,curb,from,to\nA,Elm,0,100\nB,*,,\n")
-    write_file("city/holidays.csv", "date,holiday\n")
-    scene()
-  })
-}
-
 test "ordinals pick a month's days, and a sign with no hours this week says so" with scenarios {
-  with_calendar_city(() => {
+  with_elm(() => {
     write_signs(
       [
         "C1,Elm,0,100,cleaning,no parking,1st 3rd Mon Tue 09:00-11:00; Fri 09:00-10:00,,,Apr 1 to Nov 30,,",
@@ -445,7 +456,7 @@ test "ordinals pick a month's days, and a sign with no hours this week says so" 
 }
 
 test "not this week goes by a sign's hours, before any exception" with scenarios {
-  with_calendar_city(() => {
+  with_elm(() => {
     write_file("city/holidays.csv", "date,holiday\n2027-02-28,Fair\n")
     write_signs(
       [
@@ -464,7 +475,7 @@ test "not this week goes by a sign's hours, before any exception" with scenarios
 }
 
 test "a winter ban runs on from its last evening, and isn't lifted after that" with scenarios {
-  with_calendar_city(() => {
+  with_elm(() => {
     write_file("city/holidays.csv", "date,holiday\n2027-04-02,Founders Day\n")
     write_signs(
       ["W1,Elm,0,100,overnight,no parking,daily 22:00-06:00,A,all,Dec 1 to Mar 31"],
@@ -500,7 +511,7 @@ test "a winter ban runs on from its last evening, and isn't lifted after that" w
 }
 
 test "overnight hours belong to the date on which they begin" with scenarios {
-  with_calendar_city(() => {
+  with_elm(() => {
     write_file("city/holidays.csv", "date,holiday\n2027-03-01,Founders Day\n")
     write_signs(
       [
@@ -537,7 +548,7 @@ test "overnight hours belong to the date on which they begin" with scenarios {
 }
 
 test "an ordinal after a day is refused" with scenarios {
-  with_calendar_city(() => {
+  with_elm(() => {
     write_signs(
       [
         "C1,Elm,0,100,cleaning,no parking,1st 3rd Tue 09:00-11:00,,,,,",
@@ -568,7 +579,7 @@ fn write_oak_and_elm() {
 }
 
 test "an audit gives each pair's count of dates, and the first and last of them" with scenarios {
-  with_calendar_city(() => {
+  with_elm(() => {
     write_oak_and_elm()
     expect run_command("city --from 2027-01-01 --to 2027-12-31") == CommandResult {
       exit_code: 1,
@@ -596,7 +607,7 @@ test "an audit gives each pair's count of dates, and the first and last of them"
 }
 
 test "an audit covers only the chosen curb and dates" with scenarios {
-  with_calendar_city(() => {
+  with_elm(() => {
     write_oak_and_elm()
     expect run_command("city --from 2027-06-16 --to 2028-06-15 --curb Oak") == CommandResult {
       stdout: """
@@ -610,7 +621,7 @@ test "an audit covers only the chosen curb and dates" with scenarios {
 }
 
 test "a night across midnight is two dates in an audit, whatever the permit" with scenarios {
-  with_calendar_city(() => {
+  with_elm(() => {
     write_signs(
       [
         "P1,Elm,0,70,overnight,no parking,daily 22:00-06:00,A,,Dec 1 to Feb 29,2027-12-01,2030-01-31",
@@ -638,7 +649,7 @@ test "a night across midnight is two dates in an audit, whatever the permit" wit
 }
 
 test "an audit's options are refused unless they give one range" with scenarios {
-  with_calendar_city(() => {
+  with_elm(() => {
     write_oak_and_elm()
     for (options, message) in [
       ("", "--week is needed, or --from and --to"),
@@ -666,7 +677,7 @@ test "an audit's options are refused unless they give one range" with scenarios 
 }
 
 test "an audit may have 3,660 dates" with scenarios {
-  with_calendar_city(() => {
+  with_elm(() => {
     write_signs(["S1,Elm,0,100,limit,park,daily,,", "S2,Elm,0,100,limit,park 1h,daily,,"])
     expect run_command("city --from 2027-01-01 --to 2037-01-07").stdout.lines()[7..] == [
       "  They disagree on 3,660 dates:",
@@ -677,7 +688,7 @@ test "an audit may have 3,660 dates" with scenarios {
 }
 
 test "a ban's first minutes are a grace period" with scenarios {
-  with_calendar_city(() => {
+  with_elm(() => {
     write_signs([
       "C1,Elm,0,100,cleaning,no parking,Tue 09:00-11:00,,",
       "L1,Elm,0,100,limit,park 2h,Tue 08:00-18:00,,",
@@ -707,7 +718,7 @@ test "a ban's first minutes are a grace period" with scenarios {
 
 test "each driver has their own grace periods, and a ban that follows a ban has none"
     with scenarios {
-  with_calendar_city(() => {
+  with_elm(() => {
     write_signs([
       "C1,Elm,0,100,cleaning,no parking,Wed 06:00-08:00,,",
       "N1,Elm,0,100,overnight,no parking,Tue 22:00-06:00,A,",
@@ -745,7 +756,7 @@ test "each driver has their own grace periods, and a ban that follows a ban has 
 
 test "a grace period runs across the start of the week, and an endless ban has none"
     with scenarios {
-  with_calendar_city(() => {
+  with_elm(() => {
     write_signs([
       "H1,Elm,0,20,temporary,no parking,daily,,",
       "N1,Elm,20,100,overnight,no parking,Sun 23:50-06:00,,",
@@ -777,7 +788,7 @@ test "a grace period runs across the start of the week, and an endless ban has n
 }
 
 test "a ban has a grace period on its first date, and after a holiday" with scenarios {
-  with_calendar_city(() => {
+  with_elm(() => {
     write_file("city/holidays.csv", "date,holiday\n2027-01-20,Fair Day\n")
     write_signs(
       [
@@ -815,7 +826,7 @@ test "a ban has a grace period on its first date, and after a holiday" with scen
 }
 
 test "a grace period may be all of a short ban, or go on under another sign" with scenarios {
-  with_calendar_city(() => {
+  with_elm(() => {
     write_signs([
       "C1,Elm,0,100,cleaning,no parking,Mon 09:00-09:30; Thu 09:00-11:00,,",
       "T1,Elm,0,100,temporary,no parking,Thu 09:20-12:00,,",
@@ -848,7 +859,7 @@ test "a grace period may be all of a short ban, or go on under another sign" wit
 }
 
 test "--grace changes nothing in an audit" with scenarios {
-  with_calendar_city(() => {
+  with_elm(() => {
     write_signs([
       "C1,Elm,0,100,cleaning,no parking,Tue 09:00-11:00,,",
       "D1,Elm,0,100,loading,park 30m,Tue 10:00-12:00,,",
@@ -873,14 +884,14 @@ test "--grace changes nothing in an audit" with scenarios {
 }
 
 test "--grace changes nothing with --conflicts" with scenarios {
-  with_city(() => {
+  with_example(() => {
     expect run_command("city --week 2027-01-20 --conflicts --grace 5")
       == run_command("city --week 2027-01-20 --conflicts")
   })
 }
 
 test "--grace is refused unless it's one whole number from 1 to 60" with scenarios {
-  with_city(() => {
+  with_example(() => {
     scope = each("--week 2027-01-12", "--from 2027-01-01 --to 2027-01-31")
     for (minutes, message) in [
       ("0", "must be 1 to 60"),
@@ -897,7 +908,7 @@ test "--grace is refused unless it's one whole number from 1 to 60" with scenari
 }
 
 test "flagged time has no grace period, even where it reads no parking" with scenarios {
-  with_calendar_city(() => {
+  with_elm(() => {
     write_signs([
       "C1,Elm,0,100,cleaning,no parking,daily 09:02-09:03,A,",
       "D1,Elm,0,100,loading,park 30m,daily 09:02-09:03,,",
@@ -919,7 +930,7 @@ test "flagged time has no grace period, even where it reads no parking" with sce
 }
 
 test "a holiday on the Saturday before the week can give Monday a grace period" with scenarios {
-  with_calendar_city(() => {
+  with_elm(() => {
     write_signs([
       "N1,Elm,0,100,overnight,no parking,Sat 23:59-23:58,,all",
       "N2,Elm,0,100,overnight,no parking,Sun 23:58-06:00,,",
@@ -935,7 +946,7 @@ test "a holiday on the Saturday before the week can give Monday a grace period" 
 }
 
 test "the calendar's first week has a Sunday before it" with scenarios {
-  with_calendar_city(() => {
+  with_elm(() => {
     write_signs(["N1,Elm,0,100,overnight,no parking,Mon 00:00-06:00,,"])
     expect run_command("city --week 0000-01-03 --grace 1").stdout.lines()[5]
       == "    Mon      00:00-00:01  park, grace period  N1"
@@ -944,7 +955,7 @@ test "the calendar's first week has a Sunday before it" with scenarios {
 
 test "a header that says last date is refused, and doesn't keep an expired sign alive"
     with scenarios {
-  with_calendar_city(() => {
+  with_elm(() => {
     write_signs(
       [
         "B1,Elm,0,100,cleaning,no parking,daily,,,,,",
@@ -958,7 +969,7 @@ test "a header that says last date is refused, and doesn't keep an expired sign 
 }
 
 test "00:00-23:59 is refused, and doesn't open a fire lane every night" with scenarios {
-  with_calendar_city(() => {
+  with_elm(() => {
     write_signs(["F1,Elm,0,100,temporary,no parking,daily 00:00-23:59,,"])
     expect run_command("city --week 2027-01-13 --grace 15") == refusal(
       `signs.csv:2: "00:00-23:59" stops a minute before midnight: write 24:00 as its end`
@@ -967,7 +978,7 @@ test "00:00-23:59 is refused, and doesn't open a fire lane every night" with sce
 }
 
 test "a curb that's spelled two ways is refused, and doesn't hide a conflict" with scenarios {
-  with_calendar_city(() => {
+  with_elm(() => {
     write_file("city/curbs.csv", "curb,length\nElm St,100\nElm,100\nElm  St,100\n")
     write_signs(["L1,Elm St,0,100,limit,park 1h,daily,,", "L2,Elm  St,0,100,limit,park 2h,daily,,"])
     expect run_command("city --week 2027-01-13 --conflicts")
@@ -977,7 +988,7 @@ test "a curb that's spelled two ways is refused, and doesn't hide a conflict" wi
 
 test "a holiday that's spelled two ways is refused, and doesn't leave a ban running"
     with scenarios {
-  with_calendar_city(() => {
+  with_elm(() => {
     write_file("city/holidays.csv", "date,holiday\n2027-01-18,King's Day\n2028-01-17,King’s Day\n")
     write_signs(["B1,Elm,0,100,cleaning,no parking,Mon,,King's Day"])
     expect run_command("city --week 2028-01-17")
@@ -986,7 +997,7 @@ test "a holiday that's spelled two ways is refused, and doesn't leave a ban runn
 }
 
 test "a zone that's spelled two ways is refused, and doesn't shrink a permit" with scenarios {
-  with_calendar_city(() => {
+  with_elm(() => {
     write_file("city/zones.csv", "zone,curb,from,to\nA,Elm,0,30\nA,Elm,30,50\na,Elm,50,100\n")
     write_signs(["B1,Elm,0,100,cleaning,no parking,daily,A,"])
     expect run_command("city --week 2027-01-13")
@@ -995,7 +1006,7 @@ test "a zone that's spelled two ways is refused, and doesn't shrink a permit" wi
 }
 
 test "other line ends are refused, and don't make every sign vanish" with scenarios {
-  with_calendar_city(() => {
+  with_elm(() => {
     (end, code) = each(("\u{2028}", "2028"), ("\u{85}", "0085"))
     lines = [
       "id,curb,from,to,kind,rule,when,except_permits,except_holidays,season,first_date,last_date",
@@ -1007,12 +1018,8 @@ test "other line ends are refused, and don't make every sign vanish" with scenar
   })
 }
 
-fn warnings(years: [Int]) -> Text {
-  years.map(year => "curbs: warning: holidays.csv lists no holiday in {year}\n").join("")
-}
-
 test "a year that holidays.csv leaves out gets a warning, beside the same report" with scenarios {
-  with_calendar_city(() => {
+  with_elm(() => {
     write_file("city/holidays.csv", "date,holiday\n2027-01-01,New Year's Day\n")
     write_signs(["B1,Elm,0,100,cleaning,no parking,Sat 09:00-11:00,,all"])
     expect run_command("city --week 2027-12-29") == CommandResult {
@@ -1061,7 +1068,7 @@ test "if a sign that's reported excepts a holiday, each year has a row or gets a
   on_oak: Exception,
   only_elm: Bool,
 ) with scenarios {
-  with_calendar_city(() => {
+  with_elm(() => {
     rows = listed.map(year => "{year}-05-01,May Day\n").join("")
     write_file("city/holidays.csv", "date,holiday\n2020-06-01,Fair\n{rows}")
     write_file("city/curbs.csv", "curb,length\nElm,100\nOak,80\n")
@@ -1090,7 +1097,7 @@ test "if a sign that's reported excepts a holiday, each year has a row or gets a
 }
 
 test "a refused run has no warning" with scenarios {
-  with_calendar_city(() => {
+  with_elm(() => {
     write_signs(["B1,Elm,0,100,cleaning,no parking,daily,,all"])
     expect run_command("city --week 2027-01-13").stderr == warnings([2027])
     expect run_command("city --week 2027-01-13 --permit a")
@@ -1101,7 +1108,7 @@ test "a refused run has no warning" with scenarios {
 }
 
 test "files that only come close to a slip get their report, with no warning" with scenarios {
-  with_calendar_city(() => {
+  with_elm(() => {
     write_file("city/curbs.csv", "curb,length\nElm,100\nElm.,50\n")
     write_file("city/holidays.csv", "date,holiday\n2027-01-18,King's Day\n2028-01-17,King's Day\n")
     write_signs(
@@ -1140,7 +1147,7 @@ test "files that only come close to a slip get their report, with no warning" wi
 
 test "a curb is cut at a zone's edge only under a sign that excepts it, and a bare one is shown"
     with scenarios {
-  with_calendar_city(() => {
+  with_elm(() => {
     write_file("city/curbs.csv", "curb,length\nElm,100\nAsh,30.25\n")
     write_file("city/zones.csv", "zone,curb,from,to\nA,Elm,0,60.75\nB,Elm,20,40\n")
     write_signs([
@@ -1186,7 +1193,7 @@ test "a curb is cut at a zone's edge only under a sign that excepts it, and a ba
 }
 
 test "a permit may expose a lower ban, and permits are named in the order given" with scenarios {
-  with_calendar_city(() => {
+  with_elm(() => {
     write_signs([
       "T1,Elm,0,100,temporary,park 30m,Mon,A,",
       "C1,Elm,0,100,cleaning,no parking,Mon 09:00-11:00,,",
@@ -1215,7 +1222,7 @@ test "a permit may expose a lower ban, and permits are named in the order given"
 }
 
 test "the heading lists holidays by date and name, from the Sunday before" with scenarios {
-  with_calendar_city(() => {
+  with_elm(() => {
     write_file(
       "city/holidays.csv",
       "date,holiday\n2027-07-07,Parade\n2027-07-04,Independence Day\n2027-07-07,Fair\n",
@@ -1252,7 +1259,7 @@ test "the heading lists holidays by date and name, from the Sunday before" with 
 }
 
 test "a grace period doesn't resume after flagged time" with scenarios {
-  with_calendar_city(() => {
+  with_elm(() => {
     write_signs([
       "T1,Elm,0,100,temporary,no parking,Tue 09:00-12:00,,",
       "C1,Elm,0,100,cleaning,no parking,Tue 09:03-09:05,A,",
@@ -1294,7 +1301,7 @@ test "a grace period doesn't resume after flagged time" with scenarios {
 }
 
 test "a spreadsheet's export is read, whatever its columns' order and case" with scenarios {
-  with_calendar_city(() => {
+  with_elm(() => {
     write_file(
       "city/signs.csv",
       "\u{feff}Rule, ID ,when,curb,to,from,kind,notes,except_holidays,except_permits\r\n"
@@ -1320,7 +1327,7 @@ test "a spreadsheet's export is read, whatever its columns' order and case" with
 }
 
 test "the longest audit finds each leap day, and one more date is refused" with scenarios {
-  with_calendar_city(() => {
+  with_elm(() => {
     write_file("city/holidays.csv", "date,holiday\n2027-01-01,New Year\n")
     write_signs(
       [
@@ -1353,7 +1360,7 @@ test "the longest audit finds each leap day, and one more date is refused" with 
 }
 
 test "a missing column is named ahead of a misspelled one" with scenarios {
-  with_calendar_city(() => {
+  with_elm(() => {
     write_file(
       "city/signs.csv",
       "\n\nid,curb,from,to,kind,rule,when,except_permits,last date\n"
@@ -1365,16 +1372,21 @@ test "a missing column is named ahead of a misspelled one" with scenarios {
 }
 
 test "a reader that goes away ends the tool with 141" with scenarios {
-  with_city(() => {
+  with_example(() => {
     process = start_command("city --week 2027-01-06")
     process.close_output()
     expect process.wait_for_exit(1m) == 141
   })
 }
 
-fn run_in(town: Town, request: Request, backward: Bool = false) -> CommandResult {
+fn run_in(
+  town: Town,
+  request: Request,
+  audit: Audit? = none,
+  backward: Bool = false,
+) -> CommandResult {
   for (name, text) in town.files(backward) { write_file("city/{name}", text) }
-  run_command("city {request.options(town)}")
+  run_command("city {request.options(town, audit)}")
 }
 
 fn expect_model(town: Town, request: Request) {
@@ -1384,29 +1396,29 @@ fn expect_model(town: Town, request: Request) {
 }
 
 test "every answer and every flag matches the model" (town: Town) with scenarios {
-  with_city(() => {
+  with_empty_folder(() => {
     expect_model(town.undated(), Request {})
     expect_model(town.undated(), Request { holds_a: true, holds_b: true })
   })
 }
 
 test "any mix of options matches the model" (town: Town, request: Request) with scenarios {
-  with_city(() => expect_model(town.undated(), request))
+  with_empty_folder(() => expect_model(town.undated(), request))
 }
 
 test "a town of permit bans matches the model" (town: Town, request: Request) with scenarios {
-  with_city(() => expect_model(town.undated().with_permit_bans(), request))
+  with_empty_folder(() => expect_model(town.undated().with_permit_bans(), request))
 }
 
 test "a town of calendar signs matches the model" (town: Town, request: Request) with scenarios {
-  with_city(() => {
+  with_empty_folder(() => {
     expect_model(town, request)
     expect_model(town.with_permit_bans(), Request {})
   })
 }
 
 test "grace periods match the model" (drawn: Town, grace: TimeToMove) with scenarios {
-  with_city(() => {
+  with_empty_folder(() => {
     town = drawn.near_midnight()
     expect_model(town, Request { grace })
     expect_model(town.undated(), Request { grace })
@@ -1415,7 +1427,7 @@ test "grace periods match the model" (drawn: Town, grace: TimeToMove) with scena
 
 test "grace periods match the model in a town of permit bans" (drawn: Town, grace: TimeToMove)
     with scenarios {
-  with_city(() => {
+  with_empty_folder(() => {
     expect_model(drawn.near_midnight().undated().with_permit_bans(), Request { grace })
   })
 }
@@ -1426,10 +1438,9 @@ test "an audit matches the model, in whichever order the rows are" (
   audit: Audit,
   backward: Bool,
 ) with scenarios {
-  with_city(() => {
+  with_empty_folder(() => {
     for town in [drawn, drawn.with_permit_bans(), drawn.undated().with_permit_bans()] {
-      for (name, text) in town.files(backward) { write_file("city/{name}", text) }
-      outcome = run_command("city {request.options(town, audit)}")
+      outcome = run_in(town, request, audit, backward)
       expect (outcome.stdout, Int(outcome.exit_code)) == town.audit_report(request, audit)
       expect outcome.stderr == warnings(town.warned_years(request, audit))
     }
@@ -1437,7 +1448,7 @@ test "an audit matches the model, in whichever order the rows are" (
 }
 
 test "the order of the rows makes no difference to what's printed" (town: Town) with scenarios {
-  with_city(() => {
+  with_empty_folder(() => {
     for listed in [town.undated(), town] {
       expect run_in(listed, Request {}, backward: true) == run_in(listed, Request {})
     }
