@@ -47,11 +47,11 @@ pub fn write_signs(rows: [Str], more_columns: Str = "") {
   write_file("city/signs.csv", "{header}{more_columns}\n{rows.join("\n")}\n")
 }
 
-fn refusal(message: Str) -> CommandResult {
+pub fn refusal(message: Str) -> CommandResult {
   CommandResult { exit_code: 2, stderr: "curbs: {message}\n" }
 }
 
-fn warnings(years: [Int]) -> Text {
+pub fn warnings(years: [Int]) -> Text {
   years.map(year => "curbs: warning: holidays.csv lists no holiday in {year}\n").join("")
 }
 
@@ -148,154 +148,6 @@ test "Mon;Wed 08:00-10:00 is refused, and doesn't make all of Monday legal" with
   })
 }
 
-test "ordinals pick a month's days, and a sign with no hours this week says so" with scenarios {
-  with_elm(() => {
-    write_signs(
-      [
-        "C1,Elm,0,100,cleaning,no parking,1st 3rd Mon Tue 09:00-11:00; Fri 09:00-10:00,,,Apr 1 to Nov 30,,",
-        "C2,Elm,0,100,cleaning,no parking,2nd 4th Thu 09:00-11:00,,all,Apr 1 to Nov 30,,",
-        "C3,Elm,0,100,cleaning,no parking,5th Mon Wed 13:00-14:00,,,,,",
-        "T1,Elm,60,100,temporary,park 30m,daily,,,,2027-03-08,2027-03-19",
-      ],
-      more_columns: ",season,first_date,last_date",
-    )
-    expect run_command("city --week 2027-06-01") == CommandResult {
-      stderr: warnings([2027]),
-      stdout: """
-        Week of Mon 2027-05-31 to Sun 2027-06-06
-
-        Elm, 0 to 60
-          C1 (cleaning, rank 2): no parking, 1st 3rd Mon Tue 09:00-11:00; Fri 09:00-10:00, Apr 1 to Nov 30
-          C2 (cleaning, rank 2): no parking, 2nd 4th Thu 09:00-11:00, Apr 1 to Nov 30, except holidays (not this week)
-          C3 (cleaning, rank 2): no parking, 5th Mon Wed 13:00-14:00
-          Every driver:
-            Mon              00:00-13:00  park, no limit  no sign
-                             13:00-14:00  no parking      C3
-                             14:00-24:00  park, no limit  no sign
-            Tue              00:00-09:00  park, no limit  no sign
-                             09:00-11:00  no parking      C1
-                             11:00-24:00  park, no limit  no sign
-            Wed-Thu,Sat-Sun  00:00-24:00  park, no limit  no sign
-            Fri              00:00-09:00  park, no limit  no sign
-                             09:00-10:00  no parking      C1
-                             10:00-24:00  park, no limit  no sign
-
-        Elm, 60 to 100
-          C1 (cleaning, rank 2): no parking, 1st 3rd Mon Tue 09:00-11:00; Fri 09:00-10:00, Apr 1 to Nov 30
-          C2 (cleaning, rank 2): no parking, 2nd 4th Thu 09:00-11:00, Apr 1 to Nov 30, except holidays (not this week)
-          C3 (cleaning, rank 2): no parking, 5th Mon Wed 13:00-14:00
-          T1 (temporary, rank 1): park 30m, daily, from 2027-03-08, until 2027-03-19 (not this week)
-          Every driver:
-            Mon              00:00-13:00  park, no limit  no sign
-                             13:00-14:00  no parking      C3
-                             14:00-24:00  park, no limit  no sign
-            Tue              00:00-09:00  park, no limit  no sign
-                             09:00-11:00  no parking      C1
-                             11:00-24:00  park, no limit  no sign
-            Wed-Thu,Sat-Sun  00:00-24:00  park, no limit  no sign
-            Fri              00:00-09:00  park, no limit  no sign
-                             09:00-10:00  no parking      C1
-                             10:00-24:00  park, no limit  no sign
-
-        No conflicts this week.
-
-        """,
-    }
-  })
-}
-
-test "not this week goes by a sign's hours, before any exception" with scenarios {
-  with_elm(() => {
-    write_file("city/holidays.csv", "date,holiday\n2027-02-28,Fair\n")
-    write_signs(
-      [
-        "S1,Elm,0,100,limit,park,Sun 22:00-00:00,,,2027-02-28",
-        "S2,Elm,0,100,limit,park,Sun 22:00-00:01,A,all,2027-02-28",
-        "S3,Elm,0,100,limit,park,Tue,,,2027-03-01",
-      ],
-      more_columns: ",last_date",
-    )
-    expect run_command("city --week 2027-03-01 --permit A").stdout.lines()[4..7] == [
-      "  S1 (limit, rank 3): park, no limit, Sun 22:00-00:00, until 2027-02-28 (not this week)",
-      "  S2 (limit, rank 3): park, no limit, Sun 22:00-00:01, until 2027-02-28, except permit A, holidays",
-      "  S3 (limit, rank 3): park, no limit, Tue, until 2027-03-01 (not this week)",
-    ]
-  })
-}
-
-test "a winter ban runs on from its last evening, and isn't lifted after that" with scenarios {
-  with_elm(() => {
-    write_file("city/holidays.csv", "date,holiday\n2027-04-02,Founders Day\n")
-    write_signs(
-      ["W1,Elm,0,100,overnight,no parking,daily 22:00-06:00,A,all,Dec 1 to Mar 31"],
-      more_columns: ",season",
-    )
-    expect run_command("city --week 2027-03-31") == CommandResult {
-      stdout: """
-        Week of Mon 2027-03-29 to Sun 2027-04-04
-        Holiday on Fri 2027-04-02: Founders Day
-
-        Elm, 0 to 100
-          W1 (overnight, rank 2): no parking, daily 22:00-06:00, Dec 1 to Mar 31, except permit A, holidays
-          Without permit A:
-            Mon-Wed  00:00-06:00  no parking      W1
-                     06:00-22:00  park, no limit  no sign
-                     22:00-24:00  no parking      W1
-            Thu      00:00-06:00  no parking      W1
-                     06:00-24:00  park, no limit  no sign
-            Fri-Sun  00:00-24:00  park, no limit  no sign
-          With permit A:
-            Mon-Wed  00:00-06:00  park, no limit  no sign (permit lifts W1)
-                     06:00-22:00  park, no limit  no sign
-                     22:00-24:00  park, no limit  no sign (permit lifts W1)
-            Thu      00:00-06:00  park, no limit  no sign (permit lifts W1)
-                     06:00-24:00  park, no limit  no sign
-            Fri-Sun  00:00-24:00  park, no limit  no sign
-
-        No conflicts this week.
-
-        """,
-    }
-  })
-}
-
-test "overnight hours belong to the date on which they begin" with scenarios {
-  with_elm(() => {
-    write_file("city/holidays.csv", "date,holiday\n2027-03-01,Founders Day\n")
-    write_signs(
-      [
-        "N1,Elm,0,100,overnight,no parking,last Sun 22:00-06:00,,all,,2027-02-28",
-        "T1,Elm,0,100,temporary,no parking,daily 20:00-05:00,,,2027-03-04,2027-03-05",
-      ],
-      more_columns: ",first_date,last_date",
-    )
-    expect run_command("city --week 2027-03-01") == CommandResult {
-      stdout: """
-        Week of Mon 2027-03-01 to Sun 2027-03-07
-        Holiday on Mon 2027-03-01: Founders Day
-
-        Elm, 0 to 100
-          N1 (overnight, rank 2): no parking, last Sun 22:00-06:00, until 2027-02-28, except holidays
-          T1 (temporary, rank 1): no parking, daily 20:00-05:00, from 2027-03-04, until 2027-03-05
-          Every driver:
-            Mon          00:00-06:00  no parking      N1
-                         06:00-24:00  park, no limit  no sign
-            Tue-Wed,Sun  00:00-24:00  park, no limit  no sign
-            Thu          00:00-20:00  park, no limit  no sign
-                         20:00-24:00  no parking      T1
-            Fri          00:00-05:00  no parking      T1
-                         05:00-20:00  park, no limit  no sign
-                         20:00-24:00  no parking      T1
-            Sat          00:00-05:00  no parking      T1
-                         05:00-24:00  park, no limit  no sign
-
-        No conflicts this week.
-
-        """,
-    }
-  })
-}
-
 test "an ordinal after a day is refused" with scenarios {
   with_elm(() => {
     write_signs(
@@ -312,94 +164,9 @@ test "an ordinal after a day is refused" with scenarios {
   })
 }
 
-fn write_oak_and_elm() {
-  write_file("city/curbs.csv", "curb,length\nElm,100\nOak,80\n")
-  write_file("city/holidays.csv", "date,holiday\n2027-11-02,Election Day\n")
-  write_signs(
-    [
-      "C1,Elm,0,100,cleaning,no parking,1st 3rd Tue 09:00-11:00,,all,Apr 1 to Nov 30,,",
-      "L1,Elm,0,40,loading,park 30m,Mon-Fri 07:00-16:00,,,,,",
-      "L2,Elm,60,100,loading,park 30m,2nd 4th Tue 08:00-12:00,,,,,",
-      "O1,Oak,0,80,limit,park 2h,Mon-Sat 08:00-18:00,,,,,2027-06-15",
-      "O2,Oak,0,80,limit,park 1h,Mon-Sat 09:00-20:00,,,,2027-06-15,",
-    ],
-    more_columns: ",season,first_date,last_date",
-  )
-}
-
-test "an audit gives each pair's count of dates, and the first and last of them" with scenarios {
-  with_elm(() => {
-    write_oak_and_elm()
-    expect run_command("city --from 2027-01-01 --to 2027-12-31") == CommandResult {
-      exit_code: 1,
-      stdout: """
-        Audit of Fri 2027-01-01 to Fri 2027-12-31
-
-        2 conflicts on these dates:
-
-        CONFLICT at Elm, 0 to 40: C1 and L1
-          C1 (cleaning, rank 2): no parking, 1st 3rd Tue 09:00-11:00, Apr 1 to Nov 30, except holidays
-          L1 (loading, rank 2): park 30m, Mon-Fri 07:00-16:00
-          They disagree on 15 dates:
-            first  Tue 2027-04-06  09:00-11:00
-            last   Tue 2027-11-16  09:00-11:00
-
-        CONFLICT at Oak, 0 to 80: O1 and O2
-          O1 (limit, rank 3): park 2h, Mon-Sat 08:00-18:00, until 2027-06-15
-          O2 (limit, rank 3): park 1h, Mon-Sat 09:00-20:00, from 2027-06-15
-          They disagree on 1 date:
-            first  Tue 2027-06-15  09:00-18:00
-
-        """,
-    }
-  })
-}
-
-test "an audit covers only the chosen curb and dates" with scenarios {
-  with_elm(() => {
-    write_oak_and_elm()
-    expect run_command("city --from 2027-06-16 --to 2028-06-15 --curb Oak") == CommandResult {
-      stdout: """
-        Audit of Wed 2027-06-16 to Thu 2028-06-15
-
-        No conflicts on these dates.
-
-        """,
-    }
-  })
-}
-
-test "a night across midnight is two dates in an audit, whatever the permit" with scenarios {
-  with_elm(() => {
-    write_signs(
-      [
-        "P1,Elm,0,70,overnight,no parking,daily 22:00-06:00,A,,Dec 1 to Feb 29,2027-12-01,2030-01-31",
-        "P2,Elm,60,100,overnight,no parking,daily 23:00-07:00,B,,,,",
-      ],
-      more_columns: ",season,first_date,last_date",
-    )
-    expect run_command("city --from 2028-02-29 --to 2028-03-31 --permit A") == CommandResult {
-      exit_code: 1,
-      stdout: """
-        Audit of Tue 2028-02-29 to Fri 2028-03-31
-
-        1 conflict on these dates:
-
-        CONFLICT at Elm, 60 to 70: P1 and P2
-          P1 (overnight, rank 2): no parking, daily 22:00-06:00, Dec 1 to Feb 29, from 2027-12-01, until 2030-01-31, except permit A
-          P2 (overnight, rank 2): no parking, daily 23:00-07:00, except permit B
-          They disagree on 2 dates:
-            first  Tue 2028-02-29  00:00-06:00 23:00-24:00
-            last   Wed 2028-03-01  00:00-06:00
-
-        """,
-    }
-  })
-}
-
 test "an audit's options are refused unless they give one range" with scenarios {
   with_elm(() => {
-    write_oak_and_elm()
+    write_signs(["S1,Elm,0,100,limit,park 1h,daily,,all", "S2,Elm,0,100,limit,park,daily,,"])
     for (options, message) in [
       ("", "--week is needed, or --from and --to"),
       ("--week 2027-01-06 --from 2027-01-01", "--week can't go with --from or --to"),
@@ -422,17 +189,6 @@ test "an audit's options are refused unless they give one range" with scenarios 
     expect run_command("city --from 2027-01-01 --to 2027-02-29").exit_code == 2
     expect run_command("city --from 2027-01-01 --to 2027-01-01 --permit Z")
       == refusal(`--permit: zone "Z" isn't in zones.csv`)
-  })
-}
-
-test "an audit may have 3,660 dates" with scenarios {
-  with_elm(() => {
-    write_signs(["S1,Elm,0,100,limit,park,daily,,", "S2,Elm,0,100,limit,park 1h,daily,,"])
-    expect run_command("city --from 2027-01-01 --to 2037-01-07").stdout.lines()[7..] == [
-      "  They disagree on 3,660 dates:",
-      "    first  Fri 2027-01-01  00:00-24:00",
-      "    last   Wed 2037-01-07  00:00-24:00",
-    ]
   })
 }
 
@@ -959,39 +715,6 @@ test "a spreadsheet's export is read, whatever its columns' order and case" with
 
         """,
     }
-  })
-}
-
-test "the longest audit finds each leap day, and one more date is refused" with scenarios {
-  with_elm(() => {
-    write_file("city/holidays.csv", "date,holiday\n2027-01-01,New Year\n")
-    write_signs(
-      [
-        "L1,Elm,0,60,limit,park 2h,daily 08:00-18:00,,all,Feb 29 to Feb 29,,",
-        "L2,Elm,40,100,limit,park 1h,daily 17:00-20:00,,,,,",
-      ],
-      more_columns: ",season,first_date,last_date",
-    )
-    expect run_command("city --from 2027-01-01 --to 2037-01-07") == CommandResult {
-      exit_code: 1,
-      stderr: warnings(List.filled_by(10, offset => 2028 + offset)),
-      stdout: """
-        Audit of Fri 2027-01-01 to Wed 2037-01-07
-
-        1 conflict on these dates:
-
-        CONFLICT at Elm, 40 to 60: L1 and L2
-          L1 (limit, rank 3): park 2h, daily 08:00-18:00, Feb 29 to Feb 29, except holidays
-          L2 (limit, rank 3): park 1h, daily 17:00-20:00
-          They disagree on 3 dates:
-            first  Tue 2028-02-29  17:00-18:00
-            last   Fri 2036-02-29  17:00-18:00
-
-        """,
-    }
-
-    expect run_command("city --from 2027-01-01 --to 2037-01-08")
-      == refusal("--from and --to can cover at most 3,660 dates (see --help)")
   })
 }
 
