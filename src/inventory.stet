@@ -5,7 +5,7 @@ import ./calendar { Holiday }
 import ./curbs { Curb, ZonePart }
 import ./dates { Dates }
 import ./notation { Mistake, distance_text, parse_rule, parse_season, parse_when }
-import ./sheets { Row, each_row }
+import ./sheets { Columns, Row, each_row }
 import ./signs { Distance, HolidayException, Sign, Span }
 
 // The text of each file.
@@ -38,7 +38,7 @@ pub fn load(files: Files) -> City {
 
 fn read_curbs(text: Str) -> Map<Text, Curb> {
   var curbs = Map<Text, Curb>(), spellings = FirstSpellings {}
-  each_row("curbs.csv", text, ["curb", "length"], row => {
+  each_row("curbs.csv", text, Columns { required: ["curb", "length"] }, row => {
     spellings.add(row, "curb")
     name = row.required("curb")
     if name == every_curb {
@@ -56,7 +56,7 @@ fn read_curbs(text: Str) -> Map<Text, Curb> {
 
 fn read_precedence(text: Str) -> Map<Text, Int> {
   var ranks = Map<Text, Int>()
-  each_row("precedence.csv", text, ["kind", "rank"], row => {
+  each_row("precedence.csv", text, Columns { required: ["kind", "rank"] }, row => {
     kind = row.required("kind")
     if ranks.has(kind) { fail listed_twice("kind", kind) }
     rank = row.required("rank").to_int()
@@ -74,7 +74,7 @@ fn read_precedence(text: Str) -> Map<Text, Int> {
 // of the citywide ones.
 fn read_zones(text: Str, edit curbs: Map<Text, Curb>) -> (Set<Text>, Set<Text>) {
   var names = Set<Text>(), citywide = Set<Text>(), spellings = FirstSpellings {}
-  each_row("zones.csv", text, ["zone", "curb", "from", "to"], row => {
+  each_row("zones.csv", text, Columns { required: ["zone", "curb", "from", "to"] }, row => {
     spellings.add(row, "zone")
     name = read_listable_name(row, "zone")
     names.add(name)
@@ -102,7 +102,7 @@ fn add_citywide_zones(edit curb: Curb, citywide: Set<Text>) {
 
 fn read_holidays(text: Str) -> List<Holiday> {
   var holidays = Set<Holiday>(), spellings = FirstSpellings {}
-  each_row("holidays.csv", text, ["date", "holiday"], row => {
+  each_row("holidays.csv", text, Columns { required: ["date", "holiday"] }, row => {
     spellings.add(row, "holiday")
     date = parse_date(row.required("date"))
     name = read_listable_name(row, "holiday")
@@ -121,37 +121,35 @@ type Declared { ranks: Map<Text, Int>, permits: Set<Text>, holiday_names: Set<Te
 
 fn read_signs(text: Str, declared: Declared, edit curbs: Map<Text, Curb>) {
   var ids = Set<Text>()
-  columns = [
-    "id", "curb", "from", "to", "kind", "rule", "when", "except_permits", "except_holidays",
-  ]
-  each_row(
-    "signs.csv",
-    text,
-    columns,
-    row => {
-      id = row.required("id")
-      if ids.has(id) { fail listed_twice("sign", id) }
-      ids.add(id)
-      curb_name = row.required("curb")
-      edit curb = curbs.get(curb_name) else fail undeclared("curb", curb_name, "curbs.csv")
-      kind = row.required("kind")
-      sign = Sign {
-        id,
-        span: read_span(row, curb.span),
-        kind,
-        rank: declared.ranks.get(kind) else fail undeclared("kind", kind, "precedence.csv"),
-        rule: parse_rule(row.required("rule")),
-        when: row.cell("when"),
-        windows: parse_when(row.required("when")),
-        dates: read_dates(row),
-        except_permits: read_except_permits(row, declared.permits),
-        except_holidays: read_except_holidays(row, declared.holiday_names),
-      }
-
-      curb.signs.push(Frozen.of(sign))
-    },
+  columns = Columns {
+    required: [
+      "id", "curb", "from", "to", "kind", "rule", "when", "except_permits", "except_holidays",
+    ],
     optional: ["season", "first_date", "last_date"],
-  )
+  }
+
+  each_row("signs.csv", text, columns, row => {
+    id = row.required("id")
+    if ids.has(id) { fail listed_twice("sign", id) }
+    ids.add(id)
+    curb_name = row.required("curb")
+    edit curb = curbs.get(curb_name) else fail undeclared("curb", curb_name, "curbs.csv")
+    kind = row.required("kind")
+    sign = Sign {
+      id,
+      span: read_span(row, curb.span),
+      kind,
+      rank: declared.ranks.get(kind) else fail undeclared("kind", kind, "precedence.csv"),
+      rule: parse_rule(row.required("rule")),
+      when: row.cell("when"),
+      windows: parse_when(row.required("when")),
+      dates: read_dates(row),
+      except_permits: read_except_permits(row, declared.permits),
+      except_holidays: read_except_holidays(row, declared.holiday_names),
+    }
+
+    curb.signs.push(Frozen.of(sign))
+  })
 }
 
 fn read_dates(row: Row) -> Dates {

@@ -6,6 +6,10 @@ import ./notation { Mistake }
 // Each message begins with the file's name.
 pub data InvalidFile { messages: List<Text> }
 
+// The columns that are read. A header may lack an `optional` one, but can't have its letters and
+// digits in another spelling.
+pub data Columns { required: List<Text>, optional: List<Text> = [] }
+
 pub type Row { cells: Map<Text, Text> }
 
 // CSV allows a line break between quotes, but two stray quotes would then swallow the rows between.
@@ -13,21 +17,14 @@ const line_break_message =
   `a cell has a line break, but a row has to be one line: a stray " may be the cause`
 
 // Passes each row that isn't blank to `accept`, with just the given columns. It goes on past a row
-// with a mistake, so that one run reports them all. The header may lack the `optional` columns, but
-// can't have one's letters and digits in another spelling.
-pub fn each_row(
-  file: Str,
-  text: Str,
-  columns: [Str],
-  accept: fn(Row) fails Mistake,
-  optional: [Str] = [],
-) {
+// with a mistake, so that one run reports them all.
+pub fn each_row(file: Str, text: Str, columns: Columns, accept: fn(Row) fails Mistake) {
   var messages = List<Text>()
 
   // A named_reader would stop at a row of the wrong length, even a blank one.
   var reader = csv.reader(text, ',')
   {
-    header = read_header(file, text, edit reader, columns, optional)
+    header = read_header(file, text, edit reader, columns)
     while next_filled_row(edit reader) {
       accept(read_row(reader.row, header)) catch Mistake(mistake) {
         messages.push("{file}:{reader.line}: {mistake.message}")
@@ -56,13 +53,7 @@ fn has_line_break(row: [Text]) -> Bool { row.any(cell => cell.has('\n') or cell.
 // `positions` has only the columns that are read.
 type Header { width: Int, positions: Map<Text, Int> }
 
-fn read_header(
-  file: Str,
-  text: Str,
-  edit reader: csv.Reader,
-  columns: [Str],
-  optional: [Str],
-) -> Header {
+fn read_header(file: Str, text: Str, edit reader: csv.Reader, columns: Columns) -> Header {
   has_header = next_filled_row(edit reader) catch e {
     // A lone CR, or another line end beside a quote, isn't valid CSV.
     check_header_line(file, text, reader.line)
@@ -80,11 +71,11 @@ fn read_header(
   }
 
   var positions = Map<Text, Int>(), missing = List<Text>()
-  for column in columns {
+  for column in columns.required {
     if names.find(column) is some(at) { positions[column] = at } else { missing.push(column) }
   }
 
-  for column in optional {
+  for column in columns.optional {
     if names.find(column) is some(at) { positions[column] = at }
   }
 
@@ -99,7 +90,8 @@ fn read_header(
   for at, name in names {
     if positions.has(name) { continue }
     letters = letters_and_digits(name)
-    if optional.first_where(column => letters_and_digits(column) == letters) is some(column) {
+    if columns.optional.first_where(column => letters_and_digits(column) == letters)
+        is some(column) {
       message = "column \"{unicode.trim(reader.row[at])}\" has to be spelled {column}"
       fail InvalidFile { messages: ["{file}:{line}: {message}"] }
     }

@@ -2,7 +2,7 @@ import ./samples { line_break, wrong_line_end }
 
 fn read(text: Str) -> List<Text> {
   var rows = List<Text>()
-  each_row("f.csv", text, ["id", "tags"], row => {
+  each_row("f.csv", text, Columns { required: ["id", "tags"] }, row => {
     rows.push("{row.required("id")}={row.names("tags").join("+")}")
   })
 
