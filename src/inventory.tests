@@ -101,6 +101,11 @@ test "a mistake in a sign's dates is refused" {
   expect mistakes(with_dates("season,first_date,last_date", cells)) == "signs.csv:2: {message}"
 }
 
+test "a repeated column is named ahead of a misspelled one" {
+  expect mistakes(with_dates("last date,season,season", ",,"))
+    == "signs.csv:1: two columns have the same name"
+}
+
 test "an optional column that's given twice is refused, so that neither is ignored" {
   expect mistakes(with_dates("season,Season", ",")) == "signs.csv:1: two columns have the same name"
 }

@@ -19,96 +19,111 @@ const line_break_message =
 // Passes each row that isn't blank to `accept`, with just the given columns. It goes on past a row
 // with a mistake, so that one run reports them all.
 pub fn each_row(file: Str, text: Str, columns: Columns, accept: fn(Row) fails Mistake) {
-  var messages = List<Text>()
-
-  // A named_reader would stop at a row of the wrong length, even a blank one.
-  var reader = csv.reader(text, ',')
-  {
-    header = read_header(file, text, edit reader, columns)
-    while next_filled_row(edit reader) {
-      accept(read_row(reader.row, header)) catch Mistake(mistake) {
-        messages.push("{file}:{reader.line}: {mistake.message}")
-      }
-    }
-  } catch csv.ParseError(e) {
-    // If the row got past its first line, that's its first mistake.
-    message: Text = if e.line > reader.line { line_break_message } else { "{e.kind.message()}" }
-    messages.push("{file}:{reader.line}: {message}")
-  }
-
+  mistakes = read_rows(text, columns, accept)
+  messages = mistakes.map(((line, mistake)) => "{file}:{line}: {mistake.message}")
   if not messages.is_empty() { fail InvalidFile { messages } }
 }
 
-fn next_filled_row(edit reader: csv.Reader) -> Bool {
-  while reader.next() {
-    is_blank = reader.row.all(cell => unicode.trim(cell).is_empty())
-    if not is_blank or has_line_break(reader.row) { return true }
+// Returns the mistakes, each with the number of its line.
+fn read_rows(text: Str, columns: Columns, accept: fn(Row) fails Mistake) -> List<(Int, Mistake)> {
+  var reader = csv.reader(text, ',')
+  first = next_filled_row(edit reader) else return [(1, header_lacks(columns.required))]
+  header = {
+    // This comes first, since a lone CR, or another line end beside a quote, also breaks the CSV.
+    check_line_ends(text.lines()[reader.line - 1])
+    if first is :broken(mistake) { fail mistake }
+    read_header(reader.row, columns)
+  } catch mistake {
+    return [(reader.line, mistake)]
   }
 
-  false
+  var mistakes = List<(Int, Mistake)>()
+  while next_filled_row(edit reader) is some(parsed) {
+    // The rows after broken CSV can't be told apart.
+    if parsed is :broken(mistake) {
+      mistakes.push((reader.line, mistake))
+      break
+    }
+
+    accept(read_row(reader.row, header)) catch mistake { mistakes.push((reader.line, mistake)) }
+  }
+
+  mistakes
+}
+
+// Whether a row is valid CSV. If it is, the reader has its cells.
+type Parsed = valid | broken(Mistake)
+
+// Returns none at the end of the file.
+fn next_filled_row(edit reader: csv.Reader) -> Parsed? {
+  loop {
+    has_row = reader.next() catch e {
+      // If the row got past its first line, that's its first mistake.
+      message: Text = if e.line > reader.line { line_break_message } else { "{e.kind.message()}" }
+      return :broken(Mistake { message })
+    }
+
+    if not has_row { return none }
+    is_blank = reader.row.all(cell => unicode.trim(cell).is_empty())
+    if not is_blank or has_line_break(reader.row) { return :valid }
+  }
 }
 
 fn has_line_break(row: [Text]) -> Bool { row.any(cell => cell.has('\n') or cell.has('\r')) }
 
-// `positions` has only the columns that are read.
-type Header { width: Int, positions: Map<Text, Int> }
-
-fn read_header(file: Str, text: Str, edit reader: csv.Reader, columns: Columns) -> Header {
-  has_header = next_filled_row(edit reader) catch e {
-    // A lone CR, or another line end beside a quote, isn't valid CSV.
-    check_header_line(file, text, reader.line)
-    fail e
-  }
-
-  var names = List<Text>(), line = 1
-  if has_header {
-    check_header_line(file, text, reader.line)
-    names = reader.row.map(name => unicode.trim(name).lower_ascii())
-    line = reader.line
-    if has_line_break(reader.row) {
-      fail InvalidFile { messages: ["{file}:{line}: {line_break_message}"] }
-    }
-  }
-
-  var positions = Map<Text, Int>(), missing = List<Text>()
-  for column in columns.required {
-    if names.find(column) is some(at) { positions[column] = at } else { missing.push(column) }
-  }
-
-  for column in columns.optional {
-    if names.find(column) is some(at) { positions[column] = at }
-  }
-
-  if not missing.is_empty() {
-    fail InvalidFile { messages: ["{file}:{line}: the header lacks {missing.join(", ")}"] }
-  }
-
-  if names.count(name => positions.has(name)) > positions.size {
-    fail InvalidFile { messages: ["{file}:{line}: two columns have the same name"] }
-  }
-
-  for at, name in names {
-    if positions.has(name) { continue }
-    letters = letters_and_digits(name)
-    if columns.optional.first_where(column => letters_and_digits(column) == letters)
-        is some(column) {
-      message = "column \"{unicode.trim(reader.row[at])}\" has to be spelled {column}"
-      fail InvalidFile { messages: ["{file}:{line}: {message}"] }
-    }
-  }
-
-  Header { width: names.size, positions }
-}
-
 // With line ends that CSV doesn't know, a whole file could pass for a header with no rows.
-fn check_header_line(file: Str, text: Str, line: Int) {
-  found = text.lines()[line - 1].chars.first_where(c => {
+fn check_line_ends(header_line: Str) {
+  found = header_line.chars.first_where(c => {
     c != '\t' and unicode.category(c) is :control | :line_separator | :paragraph_separator
   }) else return
 
-  message = "the header has a line break or another control character "
-    + "(U+{Int(found).hex(4).upper_ascii()}): use LF or CRLF line ends"
-  fail InvalidFile { messages: ["{file}:{line}: {message}"] }
+  fail Mistake {
+    message: "the header has a line break or another control character "
+      + "(U+{Int(found).hex(4).upper_ascii()}): use LF or CRLF line ends",
+  }
+}
+
+// `positions` has only the columns that are read, in the order in which their cells are checked.
+type Header { width: Int, positions: Map<Text, Int> }
+
+fn read_header(row: [Text], columns: Columns) -> Header {
+  if has_line_break(row) { fail Mistake { message: line_break_message } }
+
+  names = row.map(cell => column_name(cell))
+  missing = columns.required.filter(column => not names.has(column))
+  if not missing.is_empty() { fail header_lacks(missing) }
+
+  positions = place_columns(names, columns.required + columns.optional)
+  for cell in row { check_spelling(cell, columns.optional) }
+  Header { width: row.size, positions }
+}
+
+fn column_name(cell: Str) -> Text { unicode.trim(cell).lower_ascii() }
+
+fn header_lacks(missing: [Text]) -> Mistake {
+  Mistake { message: "the header lacks {missing.join(", ")}" }
+}
+
+// A wanted column can't come twice, since one of the two would be ignored. Any other may.
+fn place_columns(names: [Text], wanted: [Text]) -> Map<Text, Int> {
+  var positions = Map<Text, Int>()
+  for column in wanted {
+    at = names.find(column) else continue
+    if names[at + 1..].has(column) { fail Mistake { message: "two columns have the same name" } }
+    positions[column] = at
+  }
+
+  positions
+}
+
+// A misspelled optional column would be ignored, as if the file had left it out.
+fn check_spelling(cell: Str, optional: [Text]) {
+  name = column_name(cell)
+  letters = letters_and_digits(name)
+  meant = optional.first_where(column => letters_and_digits(column) == letters) else return
+  if name != meant {
+    fail Mistake { message: "column \"{unicode.trim(cell)}\" has to be spelled {meant}" }
+  }
 }
 
 // The result is the same in whatever case the name is written.

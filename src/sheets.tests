@@ -48,6 +48,12 @@ test "a row with too few or too many cells doesn't hide the mistakes after it" {
   }
 }
 
+test "of two bad cells in a row, the same one is named whatever the order of the columns" {
+  expect read("{each("id,tags", "tags,id")}\nx\u{1b},y\u{1b}\n") fails InvalidFile {
+    messages: ["f.csv:2: id has a line break or another control character"],
+  }
+}
+
 test "every row's mistake is reported, up to one that breaks the CSV" {
   _ = read("id,tags\n,a\n1,b\n\"2\n\u{1b}\",c\n3\u{1b},d\n4,\"e\n") catch e {
     expect e.messages == [
