@@ -6,7 +6,8 @@ pub type Verdict = settled(Rule) | conflict
 // `signs` are the ones that say so. There are none if no sign is in force.
 pub data Answer { verdict: Verdict, signs: List<Frozen<Sign>> }
 
-pub fn disagree(a: Sign, b: Sign) -> Bool {
+// This doesn't look at where the signs stand, or when they're in force.
+pub fn wordings_disagree(a: Sign, b: Sign) -> Bool {
   a.rank == b.rank and (a.rule != b.rule or are_rival_bans(a, b))
 }
 
@@ -23,7 +24,7 @@ fn are_rival_bans(a: Sign, b: Sign) -> Bool {
 pub fn is_disputed(in_force: [Frozen<Sign>]) -> Bool {
   claim result == has_disagreement(in_force)
 
-  in_force.any(sign => in_force.any(other => disagree(sign, other)))
+  in_force.any(sign => in_force.any(other => wordings_disagree(sign, other)))
 }
 
 pub fn decide(in_force: [Frozen<Sign>]) -> Answer {
@@ -41,7 +42,7 @@ pub fn decide(in_force: [Frozen<Sign>]) -> Answer {
     return Answer { verdict: :settled(:no_parking), signs: highest }
   }
 
-  contradicted = in_force.filter(sign => in_force.any(other => disagree(sign, other)))
+  contradicted = in_force.filter(sign => in_force.any(other => wordings_disagree(sign, other)))
   if contradicted.is_empty() {
     Answer { verdict: :settled(best.rule), signs: highest }
   } else {
@@ -81,7 +82,7 @@ spec fn has_right_signs(answer: Answer, in_force: [Frozen<Sign>]) -> Bool {
   (every sign in answer.signs { in_force.has(sign) }) and every sign in in_force {
     answer.signs.has(sign)
       == if answer.verdict is :conflict {
-        is_contradicted(sign, in_force)
+        disagrees_in_wording_with_any(sign, in_force)
       } else {
         is_highest(sign, in_force)
       }
@@ -107,7 +108,7 @@ pub spec fn standing(in_force: [Frozen<Sign>]) -> Standing {
 
 // Signs of equal rank disagree if their rules differ, or if each invites drivers whom the other
 // bans.
-pub spec fn are_at_odds(a: Sign, b: Sign) -> Bool {
+pub spec fn disagree_in_wording(a: Sign, b: Sign) -> Bool {
   a.rank == b.rank and (a.rule != b.rule or (invites_banned(a, b) and invites_banned(b, a)))
 }
 
@@ -117,12 +118,12 @@ spec fn invites_banned(sign: Sign, other: Sign) -> Bool {
     and any permit in sign.except_permits { not other.except_permits.has(permit) }
 }
 
-spec fn is_contradicted(sign: Sign, in_force: [Frozen<Sign>]) -> Bool {
-  any other in in_force { are_at_odds(sign, other) }
+spec fn disagrees_in_wording_with_any(sign: Sign, in_force: [Frozen<Sign>]) -> Bool {
+  any other in in_force { disagree_in_wording(sign, other) }
 }
 
 spec fn has_disagreement(in_force: [Frozen<Sign>]) -> Bool {
-  any sign in in_force { is_contradicted(sign, in_force) }
+  any sign in in_force { disagrees_in_wording_with_any(sign, in_force) }
 }
 
 spec fn is_banned(in_force: [Frozen<Sign>]) -> Bool {

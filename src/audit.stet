@@ -4,7 +4,10 @@
 // have their hours worked out.
 import time
 import ./calendar { Day }
-import ./conflicts { Hours, contested_span, contradict, is_shared, lists_minute, shared_hours }
+import ./conflicts {
+  Hours, disagreement_on_shared_span, disagree_on_shared_span, is_shared, lists_minute,
+  shared_hours,
+}
 import ./signs { Sign, Span }
 
 pub data DatedHours { date: time.Date, hours: List<Hours> }
@@ -19,12 +22,12 @@ pub data Finding {
 }
 
 fn finding_between(first: Frozen<Sign>, second: Frozen<Sign>, days: [Day]) -> Finding? {
-  claim (result is not none) == disagree_during(first, second, days)
+  claim (result is not none) == conflict_during(first, second, days)
   claim if result is some(finding) {
     finding.first == first and finding.second == second and is_accurate(finding, days)
   }
 
-  span = try contested_span(first, second)
+  span = try disagreement_on_shared_span(first, second)
   earliest = try days.first_where(day => first.meets(second, day))
   latest = try days.last_where(day => first.meets(second, day))
   Finding {
@@ -42,7 +45,7 @@ pub fn findings(signs: [Frozen<Sign>], days: [Day]) -> List<Finding> {
   // No pair is passed over.
   claim every i in 0..signs.size {
     every j in i + 1..signs.size {
-      if disagree_during(signs[i], signs[j], days) {
+      if conflict_during(signs[i], signs[j], days) {
         any finding in result { finding.first == signs[i] and finding.second == signs[j] }
       }
     }
@@ -65,7 +68,7 @@ pub fn findings(signs: [Frozen<Sign>], days: [Day]) -> List<Finding> {
     }
 
     // For speed, a sign's own days are picked out once, and only if it has an opponent.
-    if signs[i + 1..].all(second => contested_span(first, second) is none) { continue }
+    if signs[i + 1..].all(second => disagreement_on_shared_span(first, second) is none) { continue }
     its_days = days.filter(day => first.has_hours_on(day))
     for j in i + 1..signs.size {
       invariant if are_in_order(signs) {
@@ -96,15 +99,15 @@ pub spec fn shared_days(a: Sign, b: Sign, days: [Day]) -> [Day] {
   days.filter(day => a.meets(b, day))
 }
 
-pub spec fn disagree_during(a: Sign, b: Sign, days: [Day]) -> Bool {
-  contradict(a, b) and shared_days(a, b, days).size > 0
+pub spec fn conflict_during(a: Sign, b: Sign, days: [Day]) -> Bool {
+  disagree_on_shared_span(a, b) and shared_days(a, b, days).size > 0
 }
 
 // The signs disagree, the place is just what they share, and the dates are their shared days.
 pub spec fn is_accurate(finding: Finding, days: [Day]) -> Bool {
   Finding { first, second, span, date_count, earliest, latest } = finding
   shared = shared_days(first, second, days)
-  disagree_during(first, second, days)
+  conflict_during(first, second, days)
     and span.from == max(first.span.from, second.span.from)
     and span.to == min(first.span.to, second.span.to)
     and date_count == shared.size

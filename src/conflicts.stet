@@ -1,8 +1,11 @@
 // Finds where and when signs of equal rank disagree.
 //
+// Two signs can disagree in wording wherever they stand. They conflict only if they also share a
+// span of curb, and a minute in which both are in force.
+//
 // The search is for a driver with no permit. A permit only lifts signs, so no other driver can meet
 // a conflict that this one doesn't, as guarantees.stet proves.
-import ./answers { are_at_odds, disagree }
+import ./answers { disagree_in_wording, wordings_disagree }
 import ./calendar { Day, Minute, Weekday, minutes_per_day }
 import ./signs { Sign, Span }
 
@@ -53,22 +56,22 @@ fn are_both_in_force(a: Sign, b: Sign, day: Day, minute: Minute) -> Bool {
 
 // Returns the length of curb that two signs share, if they have one and disagree. For speed, it
 // also rules out two whose hours never overlap.
-pub fn contested_span(a: Sign, b: Sign) -> Span? {
-  claim (result is not none) == (contradict(a, b) and a.could_meet(b))
+pub fn disagreement_on_shared_span(a: Sign, b: Sign) -> Span? {
+  claim (result is not none) == (disagree_on_shared_span(a, b) and a.could_meet(b))
   claim if result is some(span) {
     span.from == max(a.span.from, b.span.from) and span.to == min(a.span.to, b.span.to)
   }
 
   from = max(a.span.from, b.span.from)
   to = min(a.span.to, b.span.to)
-  if from < to and disagree(a, b) and a.could_meet(b) { Span { from, to } } else { none }
+  if from < to and wordings_disagree(a, b) and a.could_meet(b) { Span { from, to } } else { none }
 }
 
 fn conflict_between(first: Frozen<Sign>, second: Frozen<Sign>, week: [Day]) -> Conflict? {
   claim if result is some(conflict) { conflict.first == first and conflict.second == second }
   claim if result is some(conflict) { is_real(conflict, week) }
 
-  claim if contradict(first, second) {
+  claim if disagree_on_shared_span(first, second) {
     every day in week {
       every minute in 0..1440 {
         if are_both_in_force(first, second, day, minute) {
@@ -78,7 +81,7 @@ fn conflict_between(first: Frozen<Sign>, second: Frozen<Sign>, week: [Day]) -> C
     }
   }
 
-  span = try contested_span(first, second)
+  span = try disagreement_on_shared_span(first, second)
   hours = week.flat_map(day => shared_hours(first, second, day))
   if hours.is_empty() { return none }
   Conflict { first, second, span, hours }
@@ -128,7 +131,7 @@ pub spec fn misses_nothing(found: [Conflict], signs: [Frozen<Sign>], week: [Day]
     every b in signs {
       every day in week {
         every minute in 0..1440 {
-          if contradict(a, b)
+          if disagree_on_shared_span(a, b)
               and a.is_in_force([], day, minute)
               and b.is_in_force([], day, minute) {
             any conflict in found {
@@ -172,7 +175,7 @@ pub spec fn is_between(conflict: Conflict, a: Frozen<Sign>, b: Frozen<Sign>) -> 
 // hours, and none in which either sign is out of force.
 pub spec fn is_real(conflict: Conflict, week: [Day]) -> Bool {
   Conflict { first, second, span, hours } = conflict
-  contradict(first, second)
+  disagree_on_shared_span(first, second)
     and span.from == max(first.span.from, second.span.from)
     and span.to == min(first.span.to, second.span.to)
     and hours.size > 0
@@ -187,8 +190,8 @@ pub spec fn is_shared(hours: Hours, a: Sign, b: Sign, day: Day) -> Bool {
   }
 }
 
-pub spec fn contradict(a: Sign, b: Sign) -> Bool {
-  are_at_odds(a, b) and a.span.from < b.span.to and b.span.from < a.span.to
+pub spec fn disagree_on_shared_span(a: Sign, b: Sign) -> Bool {
+  disagree_in_wording(a, b) and a.span.from < b.span.to and b.span.from < a.span.to
 }
 
 pub spec fn lists_minute(listed: [Hours], day: Day, minute: Int) -> Bool {

@@ -1,10 +1,12 @@
 // Joins the other modules' claims into rules about one driver, at one place and time on a curb, and
 // about how an audit agrees with the weeks. Nothing here runs.
 import time
-import ./answers { Answer, are_at_odds, follows_from }
+import ./answers { Answer, disagree_in_wording, follows_from }
 import ./audit { Finding, findings, is_accurate, shared_days }
 import ./calendar { Day, Holiday, Minute, days_through, week_of }
-import ./conflicts { Conflict, contradict, find, is_between, is_real, lists_minute, misses_nothing }
+import ./conflicts {
+  Conflict, disagree_on_shared_span, find, is_between, is_real, lists_minute, misses_nothing,
+}
 import ./curbs { Curb, Stretch, has_its_signs, has_its_zones, have_same_items, permit_counts }
 import ./grace { Grace }
 import ./signs { Distance, Sign }
@@ -68,7 +70,7 @@ pub proof fn shown_conflict_is_flagged(
   prove every conflict in found { is_real(conflict, week) }
   prove every a in binding {
     every b in binding {
-      if are_at_odds(a, b) {
+      if disagree_in_wording(a, b) {
         any conflict in found { covers(conflict, visit) and is_between(conflict, a, b) }
       }
     }
@@ -163,7 +165,7 @@ proof fn disagreement_shows_on_stretch(
 ) {
   require has_its_signs(stretch, curb.signs) and has_its_zones(stretch, curb.zones)
   require stretch.span.from <= visit.point < stretch.span.to
-  require curb.signs.has(a) and curb.signs.has(b) and are_at_odds(a, b)
+  require curb.signs.has(a) and curb.signs.has(b) and disagree_in_wording(a, b)
   require binds(a, curb, visit) and binds(b, curb, visit)
 
   claim not is_undisputed(stretch.posting, visit.held, visit.day, visit.minute)
@@ -217,9 +219,9 @@ proof fn audit_counts_disagreements(
 ) {
   require identical(audited, findings(signs, days)[..]) and days.has(day)
 
-  claim counts_date(audited, a, b, days, day) == disagree_on(signs, a, b, day)
+  claim counts_date(audited, a, b, days, day) == conflict_on(signs, a, b, day)
 
-  if disagree_on(signs, a, b, day) {
+  if conflict_on(signs, a, b, day) {
     prove shared_days(a, b, days).has(day) and shared_days(b, a, days).has(day)
   }
 }
@@ -235,7 +237,7 @@ proof fn week_flags_disagreements(
   require identical(found, find(signs, week)[..]) and week.has(day)
   require every i, other in week { other.weekday == i + 1 }
 
-  claim flags_date(found, a, b, day) == disagree_on(signs, a, b, day)
+  claim flags_date(found, a, b, day) == conflict_on(signs, a, b, day)
 
   prove every conflict in found { is_real(conflict, week) }
 
@@ -249,8 +251,8 @@ proof fn week_flags_disagreements(
   }
 }
 
-spec fn disagree_on(signs: [Frozen<Sign>], a: Frozen<Sign>, b: Frozen<Sign>, day: Day) -> Bool {
-  signs.has(a) and signs.has(b) and contradict(a, b) and a.meets(b, day)
+spec fn conflict_on(signs: [Frozen<Sign>], a: Frozen<Sign>, b: Frozen<Sign>, day: Day) -> Bool {
+  signs.has(a) and signs.has(b) and disagree_on_shared_span(a, b) and a.meets(b, day)
 }
 
 spec fn flags_date(found: [Conflict], a: Frozen<Sign>, b: Frozen<Sign>, day: Day) -> Bool {
