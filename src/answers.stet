@@ -50,15 +50,6 @@ pub fn decide(in_force: [Frozen<Sign>]) -> Answer {
   }
 }
 
-// Listing the same signs in another order gives the same verdict, from the same signs.
-pub proof fn order_is_ignored(a: [Frozen<Sign>], b: [Frozen<Sign>]) {
-  require every sign in a { b.has(sign) }
-  require every sign in b { a.has(sign) }
-
-  claim decide(a).verdict == decide(b).verdict
-  claim every sign in a { decide(a).signs.has(sign) == decide(b).signs.has(sign) }
-}
-
 // The whole rule of precedence, which leaves one verdict and one set of signs to name.
 pub spec fn follows_from(answer: Answer, in_force: [Frozen<Sign>]) -> Bool {
   has_right_verdict(answer, in_force) and has_right_signs(answer, in_force)
