@@ -5,35 +5,26 @@
 import time
 import ./calendar { Day }
 import ./conflicts {
-  Hours, disagreement_on_shared_span, disagree_on_shared_span, is_shared, lists_minute,
-  shared_hours,
+  Hours, Pair, disagree_on_shared_span, disagreement_on_shared_span, has_shared_span, is_shared,
+  lists_minute, shared_hours,
 }
-import ./signs { Sign, Span }
+import ./signs { Sign }
 
 pub data DatedHours { date: time.Date, hours: List<Hours> }
 
-pub data Finding {
-  first: Frozen<Sign>,
-  second: Frozen<Sign>,
-  span: Span,
-  date_count: Int,
-  earliest: DatedHours,
-  latest: DatedHours,
-}
+pub data Finding { pair: Pair, date_count: Int, earliest: DatedHours, latest: DatedHours }
 
 fn finding_between(first: Frozen<Sign>, second: Frozen<Sign>, days: [Day]) -> Finding? {
   claim (result is not none) == conflict_during(first, second, days)
   claim if result is some(finding) {
-    finding.first == first and finding.second == second and is_accurate(finding, days)
+    finding.pair.first == first and finding.pair.second == second and is_accurate(finding, days)
   }
 
-  span = try disagreement_on_shared_span(first, second)
+  pair = try disagreement_on_shared_span(first, second)
   earliest = try days.first_where(day => first.meets(second, day))
   latest = try days.last_where(day => first.meets(second, day))
   Finding {
-    first,
-    second,
-    span,
+    pair,
     date_count: days.count(day => first.meets(second, day)),
     earliest: DatedHours { date: earliest.date, hours: shared_hours(first, second, earliest) },
     latest: DatedHours { date: latest.date, hours: shared_hours(first, second, latest) },
@@ -46,14 +37,16 @@ pub fn findings(signs: [Frozen<Sign>], days: [Day]) -> List<Finding> {
   claim every i in 0..signs.size {
     every j in i + 1..signs.size {
       if conflict_during(signs[i], signs[j], days) {
-        any finding in result { finding.first == signs[i] and finding.second == signs[j] }
+        any finding in result {
+          finding.pair.first == signs[i] and finding.pair.second == signs[j]
+        }
       }
     }
   }
 
   // Nothing else is listed.
   claim every finding in result {
-    signs.has(finding.first) and signs.has(finding.second) and is_accurate(finding, days)
+    signs.has(finding.pair.first) and signs.has(finding.pair.second) and is_accurate(finding, days)
   }
 
   // If the signs are in order of id, so are the pairs, and none is listed twice.
@@ -63,7 +56,7 @@ pub fn findings(signs: [Frozen<Sign>], days: [Day]) -> List<Finding> {
   for i, first in signs {
     invariant if are_in_order(signs) {
       are_pairs_in_order(found) and every finding in found {
-        every later in i..signs.size { finding.first.id < signs[later].id }
+        every later in i..signs.size { finding.pair.first.id < signs[later].id }
       }
     }
 
@@ -73,9 +66,9 @@ pub fn findings(signs: [Frozen<Sign>], days: [Day]) -> List<Finding> {
     for j in i + 1..signs.size {
       invariant if are_in_order(signs) {
         are_pairs_in_order(found) and every finding in found {
-          finding.first.id < first.id
-            or (finding.first.id == first.id
-              and every later in j..signs.size { finding.second.id < signs[later].id })
+          finding.pair.first.id < first.id
+            or (finding.pair.first.id == first.id
+              and every later in j..signs.size { finding.pair.second.id < signs[later].id })
         }
       }
 
@@ -105,11 +98,11 @@ pub spec fn conflict_during(a: Sign, b: Sign, days: [Day]) -> Bool {
 
 // The signs disagree, the place is just what they share, and the dates are their shared days.
 pub spec fn is_accurate(finding: Finding, days: [Day]) -> Bool {
-  Finding { first, second, span, date_count, earliest, latest } = finding
+  Finding { pair, date_count, earliest, latest } = finding
+  Pair { first, second, .. } = pair
   shared = shared_days(first, second, days)
   conflict_during(first, second, days)
-    and span.from == max(first.span.from, second.span.from)
-    and span.to == min(first.span.to, second.span.to)
+    and has_shared_span(pair)
     and date_count == shared.size
     and are_hours_of(earliest, first, second, shared[0])
     and are_hours_of(latest, first, second, shared[shared.size - 1])
@@ -131,10 +124,12 @@ spec fn are_in_order(signs: [Frozen<Sign>]) -> Bool {
 }
 
 spec fn are_pairs_in_order(found: [Finding]) -> Bool {
-  (every finding in found { finding.first.id < finding.second.id }) and every i in 0..found.size {
-    every j in i + 1..found.size {
-      found[i].first.id < found[j].first.id
-        or (found[i].first.id == found[j].first.id and found[i].second.id < found[j].second.id)
+  (every finding in found { finding.pair.first.id < finding.pair.second.id })
+    and every i in 0..found.size {
+      every j in i + 1..found.size {
+        found[i].pair.first.id < found[j].pair.first.id
+          or (found[i].pair.first.id == found[j].pair.first.id
+            and found[i].pair.second.id < found[j].pair.second.id)
+      }
     }
-  }
 }

@@ -9,7 +9,7 @@ fn audited(signs: [Sign], from: Str, to: Str, holidays: [Holiday] = []) -> List<
       "{end.date} {end.hours.map(part => "{part.start / 60}-{part.end / 60}").join(" ")}"
     })
 
-    "{finding.first.id}{finding.second.id} {finding.date_count}: {ends.join(", ")}"
+    "{finding.pair.first.id}{finding.pair.second.id} {finding.date_count}: {ends.join(", ")}"
   })
 }
 

@@ -12,7 +12,10 @@ import ./signs { Sign, Span }
 // Part of one day.
 pub data Hours { weekday: Weekday, start: Minute, end: Int } where start < end <= minutes_per_day
 
-pub data Conflict { first: Frozen<Sign>, second: Frozen<Sign>, span: Span, hours: List<Hours> }
+// Two signs that disagree in wording, and the length of curb that they share.
+pub data Pair { first: Frozen<Sign>, second: Frozen<Sign>, span: Span }
+
+pub data Conflict { pair: Pair, hours: List<Hours> }
 
 // Returns the hours in which both signs are in force.
 pub fn shared_hours(a: Sign, b: Sign, day: Day) -> List<Hours> {
@@ -54,21 +57,29 @@ fn are_both_in_force(a: Sign, b: Sign, day: Day, minute: Minute) -> Bool {
   a.is_in_force([], day, minute) and b.is_in_force([], day, minute)
 }
 
-// Returns the length of curb that two signs share, if they have one and disagree. For speed, it
-// also rules out two whose hours never overlap.
-pub fn disagreement_on_shared_span(a: Sign, b: Sign) -> Span? {
-  claim (result is not none) == (disagree_on_shared_span(a, b) and a.could_meet(b))
-  claim if result is some(span) {
-    span.from == max(a.span.from, b.span.from) and span.to == min(a.span.to, b.span.to)
+// Returns none unless the signs share some curb and disagree in wording. For speed, it also rules
+// out two whose hours never overlap.
+pub fn disagreement_on_shared_span(first: Frozen<Sign>, second: Frozen<Sign>) -> Pair? {
+  claim (result is not none)
+    == (disagree_on_shared_span(first, second) and first.could_meet(second))
+  claim if result is some(pair) {
+    pair.first == first and pair.second == second and has_shared_span(pair)
   }
 
-  from = max(a.span.from, b.span.from)
-  to = min(a.span.to, b.span.to)
-  if from < to and wordings_disagree(a, b) and a.could_meet(b) { Span { from, to } } else { none }
+  from = max(first.span.from, second.span.from)
+  to = min(first.span.to, second.span.to)
+  if from < to and wordings_disagree(first, second) and first.could_meet(second) {
+    Pair { first, second, span: Span { from, to } }
+  } else {
+    none
+  }
 }
 
 fn conflict_between(first: Frozen<Sign>, second: Frozen<Sign>, week: [Day]) -> Conflict? {
-  claim if result is some(conflict) { conflict.first == first and conflict.second == second }
+  claim if result is some(conflict) {
+    conflict.pair.first == first and conflict.pair.second == second
+  }
+
   claim if result is some(conflict) { is_real(conflict, week) }
 
   claim if disagree_on_shared_span(first, second) {
@@ -81,10 +92,10 @@ fn conflict_between(first: Frozen<Sign>, second: Frozen<Sign>, week: [Day]) -> C
     }
   }
 
-  span = try disagreement_on_shared_span(first, second)
+  pair = try disagreement_on_shared_span(first, second)
   hours = week.flat_map(day => shared_hours(first, second, day))
   if hours.is_empty() { return none }
-  Conflict { first, second, span, hours }
+  Conflict { pair, hours }
 }
 
 // Returns a conflict for each two of a curb's signs that disagree at some time in the week.
@@ -100,7 +111,7 @@ pub fn find(signs: [Frozen<Sign>], week: [Day]) -> List<Conflict> {
 
   // Nothing else is flagged.
   claim every conflict in result {
-    signs.has(conflict.first) and signs.has(conflict.second) and is_real(conflict, week)
+    signs.has(conflict.pair.first) and signs.has(conflict.pair.second) and is_real(conflict, week)
   }
 
   // No pair is flagged twice, unless a sign was listed twice.
@@ -135,7 +146,7 @@ pub spec fn misses_nothing(found: [Conflict], signs: [Frozen<Sign>], week: [Day]
               and a.is_in_force([], day, minute)
               and b.is_in_force([], day, minute) {
             any conflict in found {
-              is_between(conflict, a, b) and lists_minute(conflict.hours, day, minute)
+              is_between(conflict.pair, a, b) and lists_minute(conflict.hours, day, minute)
             }
           }
         }
@@ -152,7 +163,9 @@ spec fn are_distinct(signs: [Frozen<Sign>]) -> Bool {
 
 spec fn has_each_pair_once(found: [Conflict]) -> Bool {
   every i in 0..found.size {
-    every j in i + 1..found.size { not is_between(found[i], found[j].first, found[j].second) }
+    every j in i + 1..found.size {
+      not is_between(found[i].pair, found[j].pair.first, found[j].pair.second)
+    }
   }
 }
 
@@ -161,26 +174,32 @@ spec fn has_only_pairs_before(found: [Conflict], signs: [Frozen<Sign>], i: Int, 
   every a in 0..signs.size {
     every b in a + 1..signs.size {
       if a > i or (a == i and b >= j) {
-        every conflict in found { not is_between(conflict, signs[a], signs[b]) }
+        every conflict in found { not is_between(conflict.pair, signs[a], signs[b]) }
       }
     }
   }
 }
 
-pub spec fn is_between(conflict: Conflict, a: Frozen<Sign>, b: Frozen<Sign>) -> Bool {
-  (conflict.first == a and conflict.second == b) or (conflict.first == b and conflict.second == a)
+pub spec fn is_between(pair: Pair, a: Frozen<Sign>, b: Frozen<Sign>) -> Bool {
+  (pair.first == a and pair.second == b) or (pair.first == b and pair.second == a)
+}
+
+// The place is just what the two signs share.
+pub spec fn has_shared_span(pair: Pair) -> Bool {
+  Pair { first, second, span } = pair
+  span.from == max(first.span.from, second.span.from)
+    and span.to == min(first.span.to, second.span.to)
 }
 
 // The signs disagree, the place is just what they share, and there's at least one minute in the
 // hours, and none in which either sign is out of force.
 pub spec fn is_real(conflict: Conflict, week: [Day]) -> Bool {
-  Conflict { first, second, span, hours } = conflict
-  disagree_on_shared_span(first, second)
-    and span.from == max(first.span.from, second.span.from)
-    and span.to == min(first.span.to, second.span.to)
+  Conflict { pair, hours } = conflict
+  disagree_on_shared_span(pair.first, pair.second)
+    and has_shared_span(pair)
     and hours.size > 0
     and every part in hours {
-      any day in week { is_shared(part, first, second, day) }
+      any day in week { is_shared(part, pair.first, pair.second, day) }
     }
 }
 

@@ -4,7 +4,8 @@ fn flagged(signs: [Sign], take monday_holidays: List<Text> = []) -> List<Text> {
   week = [day(1, holidays: monday_holidays), day(7)]
   find(signs.map(each_sign => Frozen.of(each_sign)), week).map(conflict => {
     times = conflict.hours.map(part => "{part.weekday}:{part.start / 60}-{part.end / 60}")
-    "{conflict.first.id}{conflict.second.id} {conflict.span.from}-{conflict.span.to} {times.join(" ")}"
+    Pair { first, second, span } = conflict.pair
+    "{first.id}{second.id} {span.from}-{span.to} {times.join(" ")}"
   })
 }
 

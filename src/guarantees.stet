@@ -61,7 +61,7 @@ pub proof fn shown_conflict_is_flagged(
   claim answer.signs.size > 0
   claim every sign in answer.signs {
     any conflict in found {
-      covers(conflict, visit) and (conflict.first == sign or conflict.second == sign)
+      covers(conflict, visit) and (conflict.pair.first == sign or conflict.pair.second == sign)
     }
   }
 
@@ -71,7 +71,7 @@ pub proof fn shown_conflict_is_flagged(
   prove every a in binding {
     every b in binding {
       if disagree_in_wording(a, b) {
-        any conflict in found { covers(conflict, visit) and is_between(conflict, a, b) }
+        any conflict in found { covers(conflict, visit) and is_between(conflict.pair, a, b) }
       }
     }
   }
@@ -94,7 +94,7 @@ pub proof fn rival_bans_are_flagged(
   require any permit in b.except_permits { not a.except_permits.has(permit) }
   require binds(a, curb, visit) and binds(b, curb, visit)
 
-  claim any conflict in found { covers(conflict, visit) and is_between(conflict, a, b) }
+  claim any conflict in found { covers(conflict, visit) and is_between(conflict.pair, a, b) }
 
   prove misses_nothing(found, curb.signs, week)
 }
@@ -111,8 +111,8 @@ pub proof fn flagged_time_is_not_legal(
   require every i, day in week { day.weekday == i + 1 }  // as week_of claims
   require week.has(visit.day) and is_right(answer, curb, visit)
   require find(curb.signs, week).has(conflict) and covers(conflict, visit)
-  require not has_valid_permit(conflict.first, curb, visit)
-  require not has_valid_permit(conflict.second, curb, visit)
+  require not has_valid_permit(conflict.pair.first, curb, visit)
+  require not has_valid_permit(conflict.pair.second, curb, visit)
 
   claim answer.verdict is :conflict | :settled(:no_parking)
 
@@ -122,8 +122,8 @@ pub proof fn flagged_time_is_not_legal(
     if day.weekday == visit.day.weekday { day == visit.day }
   }
 
-  prove binds(conflict.first, curb, visit) and binds(conflict.second, curb, visit)
-  prove binding.has(conflict.first) and binding.has(conflict.second)
+  prove binds(conflict.pair.first, curb, visit) and binds(conflict.pair.second, curb, visit)
+  prove binding.has(conflict.pair.first) and binding.has(conflict.pair.second)
   if binding.min_by(sign => sign.rank) is some(best) {
     prove every sign in binding { best.rank <= sign.rank }
   }
@@ -144,16 +144,16 @@ pub proof fn flagged_time_has_no_grace(
   require periods_for(stretch.posting, visit.held, visit.day, grace).has(period)
   require week.has(visit.day) and period.start <= visit.minute < period.end
   require find(curb.signs, week).has(conflict) and covers(conflict, visit)
-  require not has_valid_permit(conflict.first, curb, visit)
-  require not has_valid_permit(conflict.second, curb, visit)
+  require not has_valid_permit(conflict.pair.first, curb, visit)
+  require not has_valid_permit(conflict.pair.second, curb, visit)
 
   claim not period.is_grace
 
   // A flagged pair binds the driver there, so the stretch's own signs disagree.
   prove is_real(conflict, week)
-  prove binds(conflict.first, curb, visit) and binds(conflict.second, curb, visit)
+  prove binds(conflict.pair.first, curb, visit) and binds(conflict.pair.second, curb, visit)
 
-  disagreement_shows_on_stretch(curb, visit, stretch, conflict.first, conflict.second)
+  disagreement_shows_on_stretch(curb, visit, stretch, conflict.pair.first, conflict.pair.second)
 }
 
 proof fn disagreement_shows_on_stretch(
@@ -244,8 +244,8 @@ proof fn week_flags_disagreements(
   prove every conflict in found {
     every hours in conflict.hours {
       if hours.weekday == day.weekday {
-        conflict.first.is_in_force([], day, hours.start)
-          and conflict.second.is_in_force([], day, hours.start)
+        conflict.pair.first.is_in_force([], day, hours.start)
+          and conflict.pair.second.is_in_force([], day, hours.start)
       }
     }
   }
@@ -257,7 +257,7 @@ spec fn conflict_on(signs: [Frozen<Sign>], a: Frozen<Sign>, b: Frozen<Sign>, day
 
 spec fn flags_date(found: [Conflict], a: Frozen<Sign>, b: Frozen<Sign>, day: Day) -> Bool {
   any conflict in found {
-    is_between(conflict, a, b) and any hours in conflict.hours { hours.weekday == day.weekday }
+    is_between(conflict.pair, a, b) and any hours in conflict.hours { hours.weekday == day.weekday }
   }
 }
 
@@ -269,12 +269,9 @@ spec fn counts_date(
   day: Day,
 ) -> Bool {
   any finding in audited {
-    is_about(finding, a, b) and shared_days(finding.first, finding.second, days).has(day)
+    is_between(finding.pair, a, b)
+      and shared_days(finding.pair.first, finding.pair.second, days).has(day)
   }
-}
-
-spec fn is_about(finding: Finding, a: Frozen<Sign>, b: Frozen<Sign>) -> Bool {
-  (finding.first == a and finding.second == b) or (finding.first == b and finding.second == a)
 }
 
 proof fn stretch_speaks_for_curb(answer: Answer, curb: Curb, visit: Visit, stretch: Stretch) {
@@ -337,6 +334,6 @@ spec fn has_valid_permit(sign: Sign, curb: Curb, visit: Visit) -> Bool {
 }
 
 spec fn covers(conflict: Conflict, visit: Visit) -> Bool {
-  conflict.span.from <= visit.point < conflict.span.to
+  conflict.pair.span.from <= visit.point < conflict.pair.span.to
     and lists_minute(conflict.hours, visit.day, visit.minute)
 }

@@ -4,7 +4,7 @@ import unicode
 import ./answers { Verdict }
 import ./audit { DatedHours, Finding }
 import ./calendar { Day, Weekday, weekday_names }
-import ./conflicts { Conflict }
+import ./conflicts { Conflict, Pair }
 import ./curbs { Posting, Stretch }
 import ./drivers { Driver, drivers_for }
 import ./grace { DayWithGrace }
@@ -46,7 +46,8 @@ pub fn conflict_count_text(count: Int, when: Str) -> Text {
   "\n{count.with_noun("conflict", "conflicts")} {when}:\n"
 }
 
-fn pair_text(curb: Str, span: Span, first: Sign, second: Sign) -> Text {
+fn pair_text(curb: Str, pair: Pair) -> Text {
+  Pair { first, second, span } = pair
   "\nCONFLICT at {place_text(curb, span)}: {first.id} and {second.id}\n"
     + "  {sign_text(first, first.except_permits)}\n"
     + "  {sign_text(second, second.except_permits)}\n"
@@ -58,12 +59,11 @@ pub fn conflict_text(curb: Str, conflict: Conflict) -> Text {
     days.push(DayRows { weekday, rows: parts.map(hours => [hours_text(hours.start, hours.end)]) })
   }
 
-  pair_text(curb, conflict.span, conflict.first, conflict.second)
-    + table_text("They disagree", days)
+  pair_text(curb, conflict.pair) + table_text("They disagree", days)
 }
 
 pub fn finding_text(curb: Str, finding: Finding) -> Text {
-  var text = pair_text(curb, finding.span, finding.first, finding.second)
+  var text = pair_text(curb, finding.pair)
   text.add("  They disagree on {finding.date_count.with_noun("date")}:\n")
   text.add("    first  {dated_hours_text(finding.earliest)}\n")
   if finding.date_count > 1 { text.add("    last   {dated_hours_text(finding.latest)}\n") }
