@@ -1,5 +1,7 @@
 // A slow model of the rules, which shares nothing with the program. Its city has two curbs of four
-// units, and its day has six slots of uneven lengths. Day 0 is the Sunday before the week.
+// units, and its day has six slots of uneven lengths. The week is days 1 to 7. Day 0 is the Sunday
+// before it, where Monday's grace period may begin, and day -1 the Saturday whose night runs into
+// that.
 import ./model_dates { Limits, Nth, Week, no_limits }
 
 type Unit = Int where 0 <= it <= 3
@@ -62,8 +64,7 @@ pub data Town {
   signs: ModelSigns,
   zone_a: Places,
   week: Week,
-  feasts: [Feast; 8],
-  saturday_before: Feast,
+  feasts: [Feast; 9],  // for days -1 to 7
   morning: Morning,
   afternoon: Afternoon,
 }
@@ -114,6 +115,16 @@ pub fn Request.options(self, town: Town, audit: Audit? = none) -> Text {
 }
 
 fn id_text(id: Int) -> Text { "S{id.zero_pad(2)}" }
+
+// Returns each day that's a holiday, with its feast.
+fn Town.holidays(self) -> Map<Int, Feast> {
+  var holidays = Map<Int, Feast>()
+  for at, feast in @feasts {
+    if feast != :ordinary { holidays[at - 1] = feast }
+  }
+
+  holidays
+}
 
 // The times at which the slots begin and end. Three slots last a minute, so that a slip of one
 // shows.
@@ -230,13 +241,7 @@ pub fn Town.near_midnight(self) -> Town {
 // Returns each file's name and text, with the rows in order or backward.
 pub fn Town.files(self, backward: Bool) -> List<(Text, Text)> {
   var holidays: List<Text> = ["date,holiday", "2026-04-01,spring", "2029-01-12,fall"]
-  for day, feast in @feasts {
-    if feast != :ordinary { holidays.push("{@week.date_text(day)},{feast.name}") }
-  }
-
-  if @saturday_before != :ordinary {
-    holidays.push("{@week.date_text(-1)},{@saturday_before.name}")
-  }
+  for day, feast in @holidays() { holidays.push("{@week.date_text(day)},{feast.name}") }
 
   var signs: List<Text> = ["id,curb,from,to,kind,rule,when,except_permits,except_holidays"]
   for id, sign in @signs { signs.push(sign.row(id, @times())) }
@@ -263,9 +268,10 @@ pub fn Town.files(self, backward: Bool) -> List<(Text, Text)> {
 
 // Paints the slots in which a sign applies, by walking on from each day that it starts on.
 fn Town.paint(self, sign: ModelSign, last_day: Int = 7) -> Set<Int> {
+  holidays = @holidays()
   var painted = Set<Int>()
   for day in -1..=last_day {
-    feast = if day < 0 { @saturday_before } else if day < 8 { @feasts[day] } else { Feast.ordinary }
+    feast = holidays.get(day) else Feast.ordinary
     if sign.lift is :on_holidays | :on_both and feast != :ordinary { continue }
     if sign.lift == :in_spring and feast == :spring { continue }
     if not sign.limits.have(@week, day) { continue }
@@ -485,8 +491,8 @@ pub fn Town.facts(self, request: Request) -> List<Text> {
   (count, conflicts) = @conflict_facts(streets)
   var facts = conflicts + ["{count} conflicts", "exit code {min(count, 1)}"]
   facts.push("Week of Mon {@week.date_text(1)} to Sun {@week.date_text(7)}")
-  for day, feast in @feasts {
-    if feast == :ordinary { continue }
+  for day, feast in @holidays() {
+    if day < 0 { continue }  // The heading goes back only as far as the Sunday.
     date: Text = if day == 0 {
       "the Sunday before"
     } else {
@@ -513,11 +519,7 @@ pub fn Town.warned_years(self, request: Request, audit: Audit? = none) -> List<I
   range = audit else Audit { start: 1, length: 7 }
   var years = List<Int>()
   for day in range.start..=range.last() { years.push_unique(@week.date(day).0) }
-  for day in -1..8 {
-    feast = if day < 0 { @saturday_before } else { @feasts[day] }
-    if feast != :ordinary { years.retain(year => year != @week.date(day).0) }
-  }
-
+  for day, _ in @holidays() { years.retain(year => year != @week.date(day).0) }
   years
 }
 
