@@ -1,7 +1,8 @@
 // Runs the command on generated towns, and compares what it prints with the slow model.
 import server/scenarios { CommandResult, run_command, write_file }
 import ../main { warnings, with_empty_folder }
-import ../model { Audit, Request, TimeToMove, Town }
+import ../model/rules
+import ../model/towns { Audit, Request, TimeToMove, Town }
 
 fn run_in(
   town: Town,
@@ -15,8 +16,8 @@ fn run_in(
 
 fn expect_model(town: Town, request: Request) {
   outcome = run_in(town, request)
-  expect town.printed_facts(outcome.stdout, outcome.exit_code) == town.facts(request)
-  expect outcome.stderr == warnings(town.warned_years(request))
+  expect rules.printed_facts(town, outcome.stdout, outcome.exit_code) == rules.facts(town, request)
+  expect outcome.stderr == warnings(rules.warned_years(town, request))
 }
 
 test "every answer and every flag matches the model" (town: Town) with scenarios {
@@ -65,8 +66,8 @@ test "an audit matches the model, in whichever order the rows are" (
   with_empty_folder(() => {
     for town in [drawn, drawn.with_permit_bans(), drawn.undated().with_permit_bans()] {
       outcome = run_in(town, request, audit, backward)
-      expect (outcome.stdout, Int(outcome.exit_code)) == town.audit_report(request, audit)
-      expect outcome.stderr == warnings(town.warned_years(request, audit))
+      expect (outcome.stdout, Int(outcome.exit_code)) == rules.audit_report(town, request, audit)
+      expect outcome.stderr == warnings(rules.warned_years(town, request, audit))
     }
   })
 }

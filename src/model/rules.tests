@@ -1,270 +1,6 @@
-// A slow model of the rules, which shares nothing with the program. Its city has two curbs of four
-// units, and its day has six slots of uneven lengths. The week is days 1 to 7. Day 0 is the Sunday
-// before it, where Monday's grace period may begin, and day -1 the Saturday whose night runs into
-// that.
-import ./model_dates { Limits, Nth, Week, no_limits }
-
-type Unit = Int where 0 <= it <= 3
-type Slot = Int where 0 <= it <= 5
-type DayOfWeek = Int where 0 <= it <= 6
-type Morning = Int where 2 <= it < 719
-type Afternoon = Int where 720 <= it < 1439
-type Rank = Int where 1 <= it <= 3
-type Feast = ordinary | spring | fall
-
-// One name begins with the other, and the units have uneven lengths. These are in order of name.
-table Street | title: Str | ends: Str {
-  elm        | "Elm"      | "0 1 2 3 4"
-  elm_east   | "Elm east" | "0 0.01 2 9.5 10"
-}
-
-// The units from one of these to the other, in either order.
-data Place { street: Street, units: (Unit, Unit) }
-
-table Wording | written: Str | printed: Str {
-  ban         | "no parking" | "no parking"
-  one_hour    | "park 60m"   | "park 1h"
-  two_hours   | "park 2h"    | "park 2h"
-  free        | "park"       | "park, no limit"
-}
-
-table Lift    | written: Str   | printed: Str {
-  on_no_day   | ""             | ""
-  on_holidays | "all"          | "holidays"
-  in_spring   | "spring"       | "spring"
-  on_both     | "spring; fall" | "spring, fall"
-}
-
-type Days = daily | range(DayOfWeek, DayOfWeek) | two(DayOfWeek, DayOfWeek)
-
-// The slots from `first` to `last`, through midnight if need be.
-data Run { first: Slot, last: Slot, writes_24: Bool }
-
-type Runs = List<Run> where it.size <= 2  // All day, if there are none.
-type Nths = List<Nth> where it.size <= 3  // Every week, if there are none.
-data Clause { nths: Nths, days: Days, runs: Runs }
-type Clauses = List<Clause> where 1 <= it.size <= 3
-
-data ModelSign {
-  place: Place,
-  rank: Rank,
-  wording: Wording,
-  clauses: Clauses,
-  limits: Limits,
-  excepts_a: Bool,
-  excepts_b: Bool,
-  lift: Lift,
-}
-
-type ModelSigns = List<ModelSign> where it.size <= 12
-type Places = List<Place> where 1 <= it.size <= 3
-
-// Zone A covers some places, which may overlap, and zone B the whole city.
-pub data Town {
-  signs: ModelSigns,
-  zone_a: Places,
-  week: Week,
-  feasts: [Feast; 9],  // for days -1 to 7
-  morning: Morning,
-  afternoon: Afternoon,
-}
-
-pub type TimeToMove = Int where 1 <= it <= 60
-
-// What the command line asks for.
-pub data Request {
-  day: DayOfWeek = 0,
-  street: Street? = none,
-  holds_a: Bool = false,
-  holds_b: Bool = false,
-  only_conflicts: Bool = false,
-  grace: TimeToMove? = none,
-}
-
-// An audit's first day and its number of days, which may run on for weeks after the town's own.
-type AuditStart = Int where 1 <= it <= 8
-type AuditLength = Int where 1 <= it <= 70
-pub data Audit { start: AuditStart, length: AuditLength }
-
-const day_names: List<Text> = ["Mon", "Tue", "Wed", "Thu", "Fri", "Sat", "Sun"]
-
-fn Place.has(self, street: Street, unit: Int) -> Bool {
-  @street == street and min(@units.0, @units.1) <= unit <= max(@units.0, @units.1)
-}
-
-fn Place.cells(self) -> Text {
-  ends = @street.ends.words().list()
-  "{@street.title},{ends[min(@units.0, @units.1)]},{ends[max(@units.0, @units.1) + 1]}"
-}
-
-fn Audit.last(self) -> Int { @start + @length - 1 }
-
-pub fn Request.options(self, town: Town, audit: Audit? = none) -> Text {
-  var options = if audit is some(range) {
-    "--from {town.week.date_text(range.start)} --to {town.week.date_text(range.last())}"
-  } else {
-    "--week {town.week.date_text(1 + @day)}"
-  }
-
-  if @street is some(street) { options.add(" --curb '{street.title}'") }
-  if @holds_a { options.add(" --permit A") }
-  if @holds_b { options.add(" --permit B") }
-  if @only_conflicts { options.add(" --conflicts") }
-  if @grace is some(minutes) { options.add(" --grace {minutes}") }
-  options
-}
-
-fn id_text(id: Int) -> Text { "S{id.zero_pad(2)}" }
-
-// Returns each day that's a holiday, with its feast.
-fn Town.holidays(self) -> Map<Int, Feast> {
-  var holidays = Map<Int, Feast>()
-  for at, feast in @feasts {
-    if feast != :ordinary { holidays[at - 1] = feast }
-  }
-
-  holidays
-}
-
-// The times at which the slots begin and end. Three slots last a minute, so that a slip of one
-// shows.
-fn Town.edges(self) -> List<Int> { [0, 1, @morning, @morning + 1, @afternoon, 1439, 1440] }
-
-fn Town.times(self) -> List<Text> {
-  @edges().map(minute => "{(minute / 60).zero_pad(2)}:{(minute % 60).zero_pad(2)}")
-}
-
-// Names a slot, or the part of it between these minutes of its day.
-fn Town.slot_text(self, slot: Int, from: Int, to: Int) -> Text {
-  edges = @edges()
-  if (from, to) == (edges[slot % 6], edges[slot % 6 + 1]) { "{slot}" } else { "{slot}:{from}-{to}" }
-}
-
-fn Days.text(self) -> Text {
-  match self {
-    :daily => "daily"
-    :range(first, last) if first == last => day_names[first]
-    :range(first, last) => "{day_names[first]}-{day_names[last]}"
-    :two(one, other) => "{day_names[one]} {day_names[other]}"
-  }
-}
-
-fn Days.has(self, day: Int) -> Bool {
-  match self {
-    :daily => true
-    :range(first, last) if first <= last => first <= day <= last
-    :range(first, last) => day >= first or day <= last
-    :two(one, other) => day == one or day == other
-  }
-}
-
-// Ordinals can't go with daily, so it's written as a range there.
-fn Clause.days_text(self) -> Text {
-  if @nths.is_empty() { return @days.text() }
-  "{@nths.map(nth => nth.word).join(" ")} {@days.text().replace("daily", "Mon-Sun")}"
-}
-
-fn Clause.begins_on(self, week: Week, day: Int) -> Bool {
-  @days.has((day + 6) % 7) and (@nths.is_empty() or @nths.any(nth => nth.has(week.date(day))))
-}
-
-// A run of all six slots can't be written unless it begins at midnight, so it's moved there. Nor
-// can one that ends at 23:59, so it goes on to 24:00.
-fn Run.writable(self) -> Run {
-  if (@last + 1) % 6 == @first { return Run { first: 0, last: 5, writes_24: true } }
-  if @last == 4 { Run { first: @first, last: 5, writes_24: true } } else { self }
-}
-
-fn ModelSign.when(self, times: [Text]) -> Text {
-  var clauses = List<Text>()
-  for at, clause in @clauses {
-    var text = clause.days_text()
-
-    // All day has to be written out if a later clause has hours.
-    if clause.runs.is_empty() and @clauses[at + 1..].any(later => not later.runs.is_empty()) {
-      text.add(" 00:00-24:00")
-    }
-
-    for run in clause.runs.map(run => run.writable()) {
-      end = if run.last == 5 and not run.writes_24 { 0 } else { run.last + 1 }
-      text.add(" {times[run.first]}-{times[end]}")
-    }
-
-    clauses.push(text)
-  }
-
-  clauses.join("; ")
-}
-
-fn ModelSign.row(self, id: Int, times: [Text]) -> Text {
-  when = @when(times)
-  permits = "{if @excepts_a { "A" } else { "" }};{if @excepts_b { "B" } else { "" }}"
-  "{id_text(id)},{@place.cells()},k{@rank},{@wording.written},{when},{permits},{@lift.written}"
-}
-
-// Dates keep many of a drawn town's signs apart, so this takes them all off.
-pub fn Town.undated(self) -> Town {
-  signs = @signs.map(sign => {
-    clauses = sign.clauses.map(clause => Clause { ..clause, nths: [] })
-    ModelSign { ..sign, clauses, limits: no_limits }
-  })
-
-  Town { ..self, signs }
-}
-
-// Rival permit signs are rare in a drawn town, so this makes two in three of its signs bans of the
-// middle rank on one curb, which except A and B by turns.
-pub fn Town.with_permit_bans(self) -> Town {
-  var signs = copy @signs
-  for id in 0..signs.size {
-    if id % 3 == 2 { continue }
-    sign = signs[id]
-    signs[id] = ModelSign {
-      ..sign,
-      place: Place { ..sign.place, street: :elm },
-      rank: 2,
-      wording: :ban,
-      excepts_a: sign.excepts_a or id % 3 == 0,
-      excepts_b: sign.excepts_b or id % 3 == 1,
-    }
-  }
-
-  Town { ..self, signs }
-}
-
-// A grace period seldom spans a drawn town's long slots, so this moves all but one to within half
-// an hour of midnight.
-pub fn Town.near_midnight(self) -> Town {
-  Town { ..self, morning: 2 + @morning % 28, afternoon: 1438 - @afternoon % 28 }
-}
-
-// Returns each file's name and text, with the rows in order or backward.
-pub fn Town.files(self, backward: Bool) -> List<(Text, Text)> {
-  var holidays: List<Text> = ["date,holiday", "2026-04-01,spring", "2029-01-12,fall"]
-  for day, feast in @holidays() { holidays.push("{@week.date_text(day)},{feast.name}") }
-
-  var signs: List<Text> = ["id,curb,from,to,kind,rule,when,except_permits,except_holidays"]
-  for id, sign in @signs { signs.push(sign.row(id, @times())) }
-  if @signs.any(sign => sign.limits != no_limits) {
-    signs[0].add(",season,first_date,last_date")
-    for id, sign in @signs { signs[id + 1].add(",{sign.limits.cells(@week).join(",")}") }
-  }
-
-  var zones: List<Text> = ["zone,curb,from,to", "B,*,,"]
-  for place in @zone_a { zones.push("A,{place.cells()}") }
-  var sheets: List<(Text, List<Text>)> = [
-    ("curbs.csv", ["curb,length", "Elm east,10", "Elm,4"]),
-    ("precedence.csv", ["kind,rank", "k1,1", "k2,2", "k3,3"]),
-    ("zones.csv", zones),
-    ("holidays.csv", holidays),
-    ("signs.csv", signs),
-  ]
-  if backward {
-    for edit sheet in sheets { sheet.1[1..].reverse() }
-  }
-
-  sheets.map(((name, rows)) => (name, rows.join("\n")))
-}
+// A slow model of the rules, which shares nothing with the program. It gives an audit's whole text,
+// and a week's report as facts, which are lines that don't depend on the layout.
+import ./towns { Audit, Feast, ModelSign, Request, Street, Town, day_names, id_text }
 
 // Paints the slots in which a sign applies, by walking on from each day that it starts on.
 fn Town.paint(self, sign: ModelSign, last_day: Int = 7) -> Set<Int> {
@@ -486,17 +222,17 @@ fn Town.conflict_facts(self, streets: [Street]) -> (Int, List<Text>) {
 }
 
 // Returns all that the program should say, and its exit code.
-pub fn Town.facts(self, request: Request) -> List<Text> {
+pub fn facts(town: Town, request: Request) -> List<Text> {
   streets = Street.all.filter(street => street == (request.street else street))
-  (count, conflicts) = @conflict_facts(streets)
+  (count, conflicts) = town.conflict_facts(streets)
   var facts = conflicts + ["{count} conflicts", "exit code {min(count, 1)}"]
-  facts.push("Week of Mon {@week.date_text(1)} to Sun {@week.date_text(7)}")
-  for day, feast in @holidays() {
+  facts.push("Week of Mon {town.week.date_text(1)} to Sun {town.week.date_text(7)}")
+  for day, feast in town.holidays() {
     if day < 0 { continue }  // The heading goes back only as far as the Sunday.
     date: Text = if day == 0 {
       "the Sunday before"
     } else {
-      "{day_names[day - 1]} {@week.date_text(day)}"
+      "{day_names[day - 1]} {town.week.date_text(day)}"
     }
 
     facts.push("Holiday on {date}: {feast.name}")
@@ -504,7 +240,7 @@ pub fn Town.facts(self, request: Request) -> List<Text> {
 
   if not request.only_conflicts {
     held = "{if request.holds_a { "A" } else { "" }}{if request.holds_b { "B" } else { "" }}"
-    facts.append(@timetable_facts(streets, held, request.grace else 0))
+    facts.append(town.timetable_facts(streets, held, request.grace else 0))
   }
 
   facts.sorted()
@@ -512,14 +248,14 @@ pub fn Town.facts(self, request: Request) -> List<Text> {
 
 // Returns the years that should get a warning. The two holidays that every town has are in years
 // that no week or audit reaches.
-pub fn Town.warned_years(self, request: Request, audit: Audit? = none) -> List<Int> {
-  reported = @signs.filter(sign => sign.place.street == (request.street else sign.place.street))
+pub fn warned_years(town: Town, request: Request, audit: Audit? = none) -> List<Int> {
+  reported = town.signs.filter(sign => sign.place.street == (request.street else sign.place.street))
   if reported.all(sign => sign.lift == :on_no_day) { return [] }
 
   range = audit else Audit { start: 1, length: 7 }
   var years = List<Int>()
-  for day in range.start..=range.last() { years.push_unique(@week.date(day).0) }
-  for day, _ in @holidays() { years.retain(year => year != @week.date(day).0) }
+  for day in range.start..=range.last() { years.push_unique(town.week.date(day).0) }
+  for day, _ in town.holidays() { years.retain(year => year != town.week.date(day).0) }
   years
 }
 
@@ -538,23 +274,25 @@ fn Town.runs_text(self, day: Int, slots: [Int]) -> Text {
 }
 
 // Returns all that an audit should print, and its exit code.
-pub fn Town.audit_report(self, request: Request, audit: Audit) -> (Text, Int) {
-  painted = @signs.map(sign => @paint(sign, audit.last()))
+pub fn audit_report(town: Town, request: Request, audit: Audit) -> (Text, Int) {
+  painted = town.signs.map(sign => town.paint(sign, audit.last()))
   all_slots = List.filled_by(audit.length * 6, offset => audit.start * 6 + offset)
   var text = "", count = 0
   for street in Street.all.filter(street => street == (request.street else street)) {
-    for a in 0..@signs.size {
-      for b in a + 1..@signs.size {
-        units = [0, 1, 2, 3].filter(unit => [a, b].all(id => @signs[id].place.has(street, unit)))
+    for a in 0..town.signs.size {
+      for b in a + 1..town.signs.size {
+        units =
+          [0, 1, 2, 3].filter(unit => [a, b].all(id => town.signs[id].place.has(street, unit)))
         slots = all_slots.filter(slot => painted[a].has(slot) and painted[b].has(slot))
-        if not @clash(a, b) or units.is_empty() or slots.is_empty() { continue }
+        if not town.clash(a, b) or units.is_empty() or slots.is_empty() { continue }
 
         count += 1
         ends = street.ends.words().list()
         place = "{street.title}, {ends[units[0]]} to {ends[units[0] + units.size]}"
         text.add("\nCONFLICT at {place}: {id_text(a)} and {id_text(b)}\n")
-        for id in [a, b] { text.add("  {@description(id, false)}\n") }
-        dates = slots.group_by(slot => slot / 6).map((day, its_slots) => @runs_text(day, its_slots))
+        for id in [a, b] { text.add("  {town.description(id, false)}\n") }
+        dates =
+          slots.group_by(slot => slot / 6).map((day, its_slots) => town.runs_text(day, its_slots))
         text.add("  They disagree on {dates.size} date{if dates.size > 1 { "s" } else { "" }}:\n")
         text.add("    first  {dates[0]}\n")
         if dates.size > 1 { text.add("    last   {dates[dates.size - 1]}\n") }
@@ -568,7 +306,7 @@ pub fn Town.audit_report(self, request: Request, audit: Audit) -> (Text, Int) {
     else => "{count} conflicts on these dates:"
   }
 
-  heading = "Audit of {@date_text(audit.start)} to {@date_text(audit.last())}"
+  heading = "Audit of {town.date_text(audit.start)} to {town.date_text(audit.last())}"
   ("{heading}\n\n{summary}\n{text}", min(count, 1))
 }
 
@@ -593,8 +331,8 @@ fn read_spots(place: Str) -> List<Text> {
 }
 
 // Reads the program's output back into the same lines.
-pub fn Town.printed_facts(self, output: Str, exit_code: Int) -> List<Text> {
-  edges = @edges()
+pub fn printed_facts(town: Town, output: Str, exit_code: Int) -> List<Text> {
+  edges = town.edges()
   var facts: List<Text> = ["exit code {exit_code}"]
   var spots = List<Text>(), subject = "", days = List<Int>(), stretch_count = 0, conflict_count = 0
   for line in output.lines() {
@@ -638,7 +376,7 @@ pub fn Town.printed_facts(self, output: Str, exit_code: Int) -> List<Text> {
           for slot in 0..6 {
             (from, to) = (max(start, edges[slot]), min(end, edges[slot + 1]))
             if from < to {
-              facts.push("{spot} {@slot_text(day * 6 + slot, from, to)} {subject}{answer}")
+              facts.push("{spot} {town.slot_text(day * 6 + slot, from, to)} {subject}{answer}")
             }
           }
         }
