@@ -1,6 +1,7 @@
 // Runs the command on generated towns, and compares what it prints with the slow model.
 import server/scenarios { CommandResult, run_command, write_file }
 import ../main { warnings, with_empty_folder }
+import ../model/readback { printed_facts }
 import ../model/rules
 import ../model/towns { Audit, Request, TimeToMove, Town }
 
@@ -16,7 +17,7 @@ fn run_in(
 
 fn expect_model(town: Town, request: Request) {
   outcome = run_in(town, request)
-  expect rules.printed_facts(town, outcome.stdout, outcome.exit_code) == rules.facts(town, request)
+  expect printed_facts(town, outcome.stdout, outcome.exit_code) == rules.facts(town, request)
   expect outcome.stderr == warnings(rules.warned_years(town, request))
 }
 
