@@ -136,7 +136,7 @@ pub fn find(signs: [Frozen<Sign>], week: [Day]) -> List<Conflict> {
   found
 }
 
-// Each minute in which two signs contradict each other is listed in a conflict between them.
+// Each minute in which two signs conflict is listed for that pair.
 pub spec fn misses_nothing(found: [Conflict], signs: [Frozen<Sign>], week: [Day]) -> Bool {
   every a in signs {
     every b in signs {

@@ -268,7 +268,7 @@ pub fn next_change(signs: [Frozen<Sign>], day: Day, minute: Minute) -> Int {
   next
 }
 
-// The same signs bind a driver until some sign's hours begin or end.
+// The same signs bind a driver, and the same are lifted, until some sign's hours begin or end.
 pub proof fn same_signs_bind(
   signs: [Frozen<Sign>],
   permits: [Text],
@@ -280,7 +280,8 @@ pub proof fn same_signs_bind(
   require start <= minute < end and are_steady(signs, day, start, end)
 
   claim every sign in signs {
-    sign.is_in_force(permits, day, start) == sign.is_in_force(permits, day, minute)
+    sign.is_scheduled(day, start) == sign.is_scheduled(day, minute)
+      and sign.is_in_force(permits, day, start) == sign.is_in_force(permits, day, minute)
   }
 
   claim identical(

@@ -119,6 +119,12 @@ pub fn periods_for(posting: Posting, held: [Text], day: Day, grace: Grace? = non
     )
   }
 
+  prove every minute in 0..1440 {
+    if grace is some(given) and is_due(given, posting.signs, permits, day, minute) {
+      is_undisputed(posting, held, day, minute)
+    }
+  }
+
   periods(posting.signs, permits, day, grace)
 }
 
@@ -170,6 +176,8 @@ fn periods(signs: [Frozen<Sign>], permits: [Text], day: Day, grace: Grace? = non
     lifted = lifted_at(signs, permits, day, start, answer)
     prove every minute in start..end {
       notes_the_right_signs(lifted, answer, signs, permits, day, minute)
+    } by {
+      same_signs_bind(signs, permits, day, start, end, minute)
     }
 
     if day_so_far.last() is some(last)
