@@ -5,8 +5,8 @@
 import time
 import ./calendar { Day }
 import ./conflicts {
-  Hours, Pair, disagree_on_shared_span, disagreement_on_shared_span, has_shared_span, is_shared,
-  lists_minute, shared_hours,
+  Hours, Pair, disagree_on_shared_span, is_shared, is_shared_span, lists_minute, shared_hours,
+  span_of_disagreement,
 }
 import ./signs { Sign }
 
@@ -20,11 +20,11 @@ fn finding_between(first: Frozen<Sign>, second: Frozen<Sign>, days: [Day]) -> Fi
     finding.pair.first == first and finding.pair.second == second and is_accurate(finding, days)
   }
 
-  pair = try disagreement_on_shared_span(first, second)
+  span = try span_of_disagreement(first, second)
   earliest = try days.first_where(day => first.meets(second, day))
   latest = try days.last_where(day => first.meets(second, day))
   Finding {
-    pair,
+    pair: Pair { first, second, span },
     date_count: days.count(day => first.meets(second, day)),
     earliest: DatedHours { date: earliest.date, hours: shared_hours(first, second, earliest) },
     latest: DatedHours { date: latest.date, hours: shared_hours(first, second, latest) },
@@ -61,7 +61,7 @@ pub fn findings(signs: [Frozen<Sign>], days: [Day]) -> List<Finding> {
     }
 
     // For speed, a sign's own days are picked out once, and only if it has an opponent.
-    if signs[i + 1..].all(second => disagreement_on_shared_span(first, second) is none) { continue }
+    if signs[i + 1..].all(second => span_of_disagreement(first, second) is none) { continue }
     its_days = days.filter(day => first.has_hours_on(day))
     for j in i + 1..signs.size {
       invariant if are_in_order(signs) {
@@ -99,10 +99,10 @@ pub spec fn conflict_during(a: Sign, b: Sign, days: [Day]) -> Bool {
 // The signs disagree, the place is just what they share, and the dates are their shared days.
 pub spec fn is_accurate(finding: Finding, days: [Day]) -> Bool {
   Finding { pair, date_count, earliest, latest } = finding
-  Pair { first, second, .. } = pair
+  Pair { first, second, span } = pair
   shared = shared_days(first, second, days)
   conflict_during(first, second, days)
-    and has_shared_span(pair)
+    and is_shared_span(span, first, second)
     and date_count == shared.size
     and are_hours_of(earliest, first, second, shared[0])
     and are_hours_of(latest, first, second, shared[shared.size - 1])

@@ -57,22 +57,15 @@ fn are_both_in_force(a: Sign, b: Sign, day: Day, minute: Minute) -> Bool {
   a.is_in_force([], day, minute) and b.is_in_force([], day, minute)
 }
 
-// Returns none unless the signs share some curb and disagree in wording. For speed, it also rules
-// out two whose hours never overlap.
-pub fn disagreement_on_shared_span(first: Frozen<Sign>, second: Frozen<Sign>) -> Pair? {
-  claim (result is not none)
-    == (disagree_on_shared_span(first, second) and first.could_meet(second))
-  claim if result is some(pair) {
-    pair.first == first and pair.second == second and has_shared_span(pair)
-  }
+// Returns the length of curb that two signs share, if they have one and disagree in wording. For
+// speed, it also rules out two whose hours never overlap.
+pub fn span_of_disagreement(a: Sign, b: Sign) -> Span? {
+  claim (result is not none) == (disagree_on_shared_span(a, b) and a.could_meet(b))
+  claim if result is some(span) { is_shared_span(span, a, b) }
 
-  from = max(first.span.from, second.span.from)
-  to = min(first.span.to, second.span.to)
-  if from < to and wordings_disagree(first, second) and first.could_meet(second) {
-    Pair { first, second, span: Span { from, to } }
-  } else {
-    none
-  }
+  from = max(a.span.from, b.span.from)
+  to = min(a.span.to, b.span.to)
+  if from < to and wordings_disagree(a, b) and a.could_meet(b) { Span { from, to } } else { none }
 }
 
 fn conflict_between(first: Frozen<Sign>, second: Frozen<Sign>, week: [Day]) -> Conflict? {
@@ -92,10 +85,10 @@ fn conflict_between(first: Frozen<Sign>, second: Frozen<Sign>, week: [Day]) -> C
     }
   }
 
-  pair = try disagreement_on_shared_span(first, second)
+  span = try span_of_disagreement(first, second)
   hours = week.flat_map(day => shared_hours(first, second, day))
   if hours.is_empty() { return none }
-  Conflict { pair, hours }
+  Conflict { pair: Pair { first, second, span }, hours }
 }
 
 // Returns a conflict for each two of a curb's signs that disagree at some time in the week.
@@ -184,11 +177,8 @@ pub spec fn is_between(pair: Pair, a: Frozen<Sign>, b: Frozen<Sign>) -> Bool {
   (pair.first == a and pair.second == b) or (pair.first == b and pair.second == a)
 }
 
-// The place is just what the two signs share.
-pub spec fn has_shared_span(pair: Pair) -> Bool {
-  Pair { first, second, span } = pair
-  span.from == max(first.span.from, second.span.from)
-    and span.to == min(first.span.to, second.span.to)
+pub spec fn is_shared_span(span: Span, a: Sign, b: Sign) -> Bool {
+  span.from == max(a.span.from, b.span.from) and span.to == min(a.span.to, b.span.to)
 }
 
 // The signs disagree, the place is just what they share, and there's at least one minute in the
@@ -196,7 +186,7 @@ pub spec fn has_shared_span(pair: Pair) -> Bool {
 pub spec fn is_real(conflict: Conflict, week: [Day]) -> Bool {
   Conflict { pair, hours } = conflict
   disagree_on_shared_span(pair.first, pair.second)
-    and has_shared_span(pair)
+    and is_shared_span(pair.span, pair.first, pair.second)
     and hours.size > 0
     and every part in hours {
       any day in week { is_shared(part, pair.first, pair.second, day) }
