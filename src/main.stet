@@ -119,7 +119,7 @@ fn run_week(options: Options, take city: City, date: time.Date) -> Int {
   week = days.map(day => DayWithGrace(day, options.grace, city.holidays))
   selection = options.select(take city.curbs, city.permits)
   warn_of_unlisted_years(selection.curbs, days, city.holidays)
-  print_week(selection.curbs, week, selection.permits, options.conflicts)
+  print_week(selection, week, options.conflicts)
 }
 
 // Returns the number of conflicts.
@@ -139,7 +139,8 @@ fn warn_of_unlisted_years(curbs: [Curb], days: [Day], holidays: [Holiday]) {
 }
 
 // Returns the number of conflicts.
-fn print_week(curbs: [Curb], week: [DayWithGrace], permits: [Text], only_conflicts: Bool) -> Int {
+fn print_week(selection: Selection, week: [DayWithGrace], only_conflicts: Bool) -> Int {
+  Selection { curbs, permits } = selection
   days = week.map(today => today.day)
   flagged = curbs.map(curb => conflicts.find(curb.signs, days))
   conflict_count = flagged.sum(found => found.size)
