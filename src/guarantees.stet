@@ -149,8 +149,9 @@ pub proof fn flagged_time_has_no_grace(
 
   claim not period.is_grace
 
-  // A flagged pair binds the driver there, so the stretch's own signs disagree.
   prove is_real(conflict, week)
+
+  // A flagged pair binds the driver there, so the stretch's own signs disagree.
   prove binds(conflict.pair.first, curb, visit) and binds(conflict.pair.second, curb, visit)
 
   disagreement_shows_on_stretch(curb, visit, stretch, conflict.pair.first, conflict.pair.second)
@@ -284,7 +285,6 @@ proof fn stretch_speaks_for_curb(answer: Answer, curb: Curb, visit: Visit, stret
   posting = stretch.posting
   on_stretch = binding_signs(posting, visit.held, visit.day, visit.minute)
   on_curb = curb.signs.filter(sign => binds(sign, curb, visit))
-  prove follows_from(answer, on_stretch)
   prove every name: Text {
     posting.zones.has(name) == permit_counts(name, visit.point, posting.signs, curb.zones)
   }
@@ -294,6 +294,8 @@ proof fn stretch_speaks_for_curb(answer: Answer, curb: Curb, visit: Visit, stret
   }
 
   prove every sign in on_stretch { on_curb.has(sign) }
+
+  // The stretch leaves none out either, so the two lists have the same signs.
   prove every sign in on_curb { on_stretch.has(sign) }
   follows_from_any_order(answer, on_stretch, on_curb)
 }
